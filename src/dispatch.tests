@@ -1,0 +1,49 @@
+fn unit(mva: F64, peak_mw: F64) -> Inverter { Inverter { name: "unit", bus: "bus", mva, peak_mw } }
+
+test "an inverter follows the request until it's held at its rating" {
+  expect output(unit(5.0, 4.0), 100.0, 0.5) == Output { mw: 4.0, mvar: 2.5, hold: none }
+  expect output(unit(5.0, 4.0), 100.0, 0.7) == Output { mw: 4.0, mvar: 3.0, hold: :rating }
+  expect output(unit(5.0, 4.0), 75.0, -0.9) == Output { mw: 3.0, mvar: -4.0, hold: :rating }
+}
+
+test "panels that outgrow the inverter are clipped, and leave no room" {
+  expect output(unit(5.0, 6.5), 100.0, 0.5) == Output { mw: 5.0, mvar: 0.0, hold: :rating }
+}
+
+test "each direction has its own reactive limit" {
+  limited = Inverter { ..unit(5.0, 4.0), max_supply_mvar: 2.0, max_absorb_mvar: 3.5 }
+  expect output(limited, 100.0, 1.0) == Output { mw: 4.0, mvar: 2.0, hold: :reactive_limit }
+  expect output(limited, 100.0, -1.0) == Output { mw: 4.0, mvar: -3.0, hold: :rating }
+  expect output(limited, 0.0, -1.0) == Output { mw: 0.0, mvar: -3.5, hold: :reactive_limit }
+}
+
+test "an inverter that sleeps at night wakes with any sun" {
+  sleeper = Inverter { ..unit(5.0, 4.0), reactive_at_night: false }
+  expect output(sleeper, 0.0, 0.5) == Output { mw: 0.0, mvar: 0.0, hold: :asleep }
+  expect output(sleeper, 1.0, 0.5).mvar == 2.5
+}
+
+test "a request is shared by rating, and the others make up for one that runs out" {
+  fleet = [unit(5.0, 4.0), unit(10.0, 0.0)]
+  expect share(fleet, 100.0, 7.5).map(each => each.mvar) == [2.5, 5.0]
+  expect share(fleet, 100.0, -10.5).map(each => each.mvar) == [-3.0, -7.5]
+}
+
+type Tenths = Int where 1 <= it <= 100
+
+test "the shares add up to the request, or to all that there is" (
+  sizes: List<(Tenths, Tenths, Tenths)>,
+  request: i8,
+) {
+  fleet = sizes.map(((mva, mw, most)) => Inverter {
+    ..unit(F64(mva) / 10.0, F64(mw) / 10.0),
+    max_absorb_mvar: F64(most) / 10.0,
+  })
+
+  wanted = F64(request) / 4.0
+  available = total_headroom(fleet, 80.0, direction_of(wanted))
+  outputs = share(fleet, 80.0, wanted)
+
+  expect outputs.sum(each => each.mvar).is_near(wanted.clamp(-available, available), 1e-9)
+  if wanted.abs() >= available { expect outputs.all(each => each.hold is not none) }
+}
