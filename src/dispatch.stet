@@ -55,14 +55,19 @@ pub fn total_headroom(inverters: [Inverter], sun: Sunshine, direction: Direction
 }
 
 // The rating is allowed a part in a trillion for rounding.
-pub spec fn respects_limits(output: Output, inverter: Inverter) -> Bool {
+spec fn respects_limits(output: Output, inverter: Inverter) -> Bool {
   output.mw * output.mw + output.mvar * output.mvar <= inverter.mva * inverter.mva * (1.0 + 1e-12)
     and (if inverter.max_supply_mvar is some(most) { output.mvar <= most } else { true })
     and (if inverter.max_absorb_mvar is some(most) { -output.mvar <= most } else { true })
 }
 
+pub spec fn all_respect_limits(outputs: [Output], inverters: [Inverter]) -> Bool {
+  outputs.size == inverters.size
+    and every i in 0..inverters.size { respects_limits(outputs[i], inverters[i]) }
+}
+
 // What an inverter delivers when it's asked for `fraction` of its rating as reactive power.
-pub fn output(inverter: Inverter, sun: Sunshine, fraction: F64) -> Output {
+fn output(inverter: Inverter, sun: Sunshine, fraction: F64) -> Output {
   claim respects_limits(result, inverter)
 
   mw = active_mw(inverter, sun)
@@ -75,8 +80,7 @@ pub fn output(inverter: Inverter, sun: Sunshine, fraction: F64) -> Output {
 
 // Shares `total_mvar` among the inverters. If that's more than they have, they're all held.
 pub fn share(inverters: [Inverter], sun: Sunshine, total_mvar: F64) -> List<Output> {
-  claim result.size == inverters.size
-  claim every i in 0..inverters.size { respects_limits(result[i], inverters[i]) }
+  claim all_respect_limits(result, inverters)
 
   direction = direction_of(total_mvar)
   fraction = direction.sign * fraction_for(inverters, sun, direction, total_mvar.abs())

@@ -149,3 +149,8 @@ pub fn Branch.currents(self, ratio: F64, voltages: [Complex]) -> (Complex, Compl
   through = @series * (inner - voltages[@to])
   ((@shunt * inner + through) / ratio, @shunt * voltages[@to] - through)
 }
+
+// The current that flows into the grid, if that follows from the voltages.
+pub fn Source.current(self, voltages: [Complex]) -> Complex? {
+  (try @admittance) * (voltages[@bus] - @voltage)
+}

@@ -1,0 +1,134 @@
+// Newton's method, with the taps standing still. The unknowns are each bus's voltage, and the total
+// reactive power of the inverters. The equations are each bus's balance of power, and the request.
+import math
+import ./complex { Complex }
+import ./dispatch { Sunshine }
+import ./flow { Flow }
+import ./network { Network }
+import ./sparse { Block }
+
+// It takes about five. One that's still moving after this many has no solution nearby.
+const max_iterations = 40
+
+// Each step squares the error, so after one as small as this, only rounding is left.
+const final_step_pu = 1e-6
+const final_step_mvar = 1e-5
+
+// Close to voltage collapse, more from the inverters can mean less at the grid. Taking the response
+// to be at least this keeps the step bounded, and aimed the way that a real controller would push.
+const least_response = 0.1
+
+// Finds the flow that delivers `request_mvar` to the grid, or else the one in which the inverters
+// have all run out. Returns none if it doesn't converge.
+//
+// It always starts from the same voltages, so the same taps always give the same answer. That's why
+// taps that come back to earlier positions are sure to go round again.
+pub fn solve(circuit: Network, positions: [Int], sun: Sunshine, request_mvar: F64) -> Flow? {
+  claim if result is some(solved) { solved.is_converged() and solved.positions == positions }
+  claim if result is some(solved) {
+    dispatch.all_respect_limits(solved.outputs, circuit.inverters)
+  }
+
+  least_mvar = -dispatch.total_headroom(circuit.inverters, sun, :absorb)
+  most_mvar = dispatch.total_headroom(circuit.inverters, sun, :supply)
+  var voltages = List.filled(circuit.buses.size, circuit.source.voltage)
+  var total_mvar = 0.0, has_stopped = false
+
+  for _ in 0..max_iterations {
+    guess = Flow(circuit, positions, voltages, dispatch.share(circuit.inverters, sun, total_mvar))
+    if has_stopped and guess.is_converged() { return guess }
+
+    step = try newton_step(circuit, guess, request_mvar)
+    next_mvar = (total_mvar + step.wanted_mvar).clamp(least_mvar, most_mvar)
+    added_mvar = next_mvar - total_mvar
+    total_mvar = next_mvar
+
+    has_stopped = added_mvar.abs() <= final_step_mvar
+    for bus in 0..voltages.size {
+      // Changing the magnitude and the angle separately holds up far better on a weak grid than
+      // adding the step does.
+      change = (step.to_balance[bus] + step.per_mvar[bus] * added_mvar) / voltages[bus]
+      if not (change.re > -1.0 and change.im.abs() < math.pi) { return none }
+      voltages[bus] *= Complex.polar(1.0 + change.re, change.im)
+      if change.magnitude() > final_step_pu { has_stopped = false }
+    }
+  }
+
+  none
+}
+
+// The solution of the linearized equations, in parts, since the inverters may not have it all.
+type Step {
+  to_balance: List<Complex>,  // The voltage changes that clear the mismatches.
+  per_mvar: List<Complex>,    // The further changes for each Mvar that the inverters add.
+  wanted_mvar: F64,           // What they would have to add to meet the request.
+}
+
+fn newton_step(circuit: Network, guess: Flow, request_mvar: F64) -> Step? {
+  source = circuit.source
+  var jacobian = sparse.Matrix(circuit.pattern), grid_row = List<(Int, Block)>()
+  for_each_derivative(circuit, guess, (row, column, block) => {
+    jacobian.add(row, column, block)
+    if row == source.bus { grid_row.push((column, block)) }
+  })
+
+  if source.admittance is some(admittance) and source.current(guess.voltages) is some(current) {
+    jacobian.add(source.bus, source.bus, by_own(guess.voltages[source.bus], current, admittance))
+  }
+
+  factors = try jacobian.factor(pinned: if source.admittance is none { source.bus } else { none })
+  next_mvar = spread_of_next_mvar(circuit, guess)
+  to_balance = factors.solve(guess.mismatches)
+  per_mvar = factors.solve(next_mvar)
+
+  shortfall = request_mvar - guess.export.im + mvar_drawn(grid_row, to_balance)
+  response = next_mvar[source.bus].im - mvar_drawn(grid_row, per_mvar)
+  Step { to_balance, per_mvar, wanted_mvar: shortfall / max(response, least_response) }
+}
+
+// Visits the derivatives of the power that flows from a bus (the row) into each of its branches,
+// with respect to the voltage at either end (the column).
+fn for_each_derivative(circuit: Network, guess: Flow, visit: fn(Int, Int, Block)) {
+  for i, branch in circuit.branches {
+    ratio = branch.ratio_at(circuit.changers, guess.positions)
+    own = branch.series + branch.shunt
+    mutual = -branch.series / ratio
+    (from, to) = (branch.from, branch.to)
+    (at_from, at_to) = guess.currents[i]
+
+    visit(from, from, by_own(guess.voltages[from], at_from, own / (ratio * ratio)))
+    visit(to, to, by_own(guess.voltages[to], at_to, own))
+    visit(from, to, by_other(guess.voltages[from], mutual))
+    visit(to, from, by_other(guess.voltages[to], mutual))
+  }
+}
+
+// S = V conj(I), so dS = conj(I) dV + V conj(Y) conj(dV).
+fn by_own(voltage: Complex, current: Complex, admittance: Complex) -> Block {
+  Block { direct: current.conjugate(), mirrored: voltage * admittance.conjugate() }
+}
+
+// The far end's voltage acts only through the current.
+fn by_other(voltage: Complex, admittance: Complex) -> Block {
+  Block { direct: complex.zero, mirrored: voltage * admittance.conjugate() }
+}
+
+// How much more reactive power the branches draw from a bus, given its row of derivatives.
+fn mvar_drawn(row: [(Int, Block)], changes: [Complex]) -> F64 {
+  row.sum(((column, block)) => block.apply(changes[column]).im)
+}
+
+// Where one more Mvar would enter the network. If every inverter is held, they can only come back,
+// so it's spread over them all, and the next iteration learns which ones did.
+fn spread_of_next_mvar(circuit: Network, guess: Flow) -> List<Complex> {
+  are_all_held = guess.outputs.all(output => output.hold is not none)
+  var spread = List.filled(circuit.buses.size, complex.zero), total_mva = 0.0
+  for i, inverter in circuit.inverters {
+    if are_all_held or guess.outputs[i].hold is none {
+      spread[circuit.inverter_buses[i]].im += inverter.mva
+      total_mva += inverter.mva
+    }
+  }
+
+  if circuit.inverters.is_empty() { spread } else { spread.map(share => share / total_mva) }
+}

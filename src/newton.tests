@@ -1,0 +1,55 @@
+import ./farm { Farm }
+import ./samples
+
+fn solved(site: Farm, sun: Sunshine, request_mvar: F64) -> Flow {
+  circuit = Network(site)
+  positions: List<Int> = circuit.changers.map(changer => Int(changer.tap.position))
+  solve(circuit, positions, sun, request_mvar) else panic("it didn't converge")
+}
+
+test "a lossless line matches the textbook" {
+  // The far end is at V + jX conj(S / V), where V = 1, X = 0.02 and S = 8 + 3j.
+  result = solved(samples.one_cable(0.0, 2.0), 100.0, 3.0)
+  expect (result.voltages[1] - Complex(1.06, 0.16)).magnitude() < 1e-9
+  expect (result.export - Complex(8.0, 3.0)).magnitude() < 1e-8
+  expect result.outputs[0].mvar.is_near(3.0 + 0.02 * 73.0, 1e-8)
+}
+
+test "an inverter that runs out is held, and the voltage matches the closed form" {
+  // With S = 8 + 6j and Z = 0.01 + 0.02j, |V|^4 - (1 + 2 (RP + XQ)) |V|^2 + |Z|^2 |S|^2 = 0.
+  result = solved(samples.one_cable(1.0, 2.0), 100.0, 50.0)
+  expect result.outputs == [dispatch.Output { mw: 8.0, mvar: 6.0, hold: :rating }]
+  expect result.voltage_pu(1).powi(2).is_near(0.7 + (0.49 - 0.05).sqrt(), 1e-9)
+}
+
+test "more power than a line can carry doesn't converge" {
+  expect solve(Network(samples.one_cable(0.0, 40.0)), [], 100.0, 0.0) is none
+}
+
+test "a grid that's barely stronger than the farm converges on its upper solution" {
+  var site = samples.one_cable(0.0, 0.01)
+  site.grid = farm.Grid { bus: "grid", short_circuit_mva: 10.0, x_over_r: 1e6 }
+
+  // As above, with S = 8 + 5j and Z = 0.1j.
+  expect solved(site, 100.0, 5.0).voltage_pu(0).powi(2).is_near(1.0 + 0.11.sqrt(), 1e-5)
+}
+
+test "a meter of cable at 400 kV converges" {
+  var site = samples.one_cable(1e-5, 1e-4)
+  for edit bus in site.buses { bus.kv = 400.0 }
+  expect (solved(site, 100.0, 3.0).export - Complex(8.0, 3.0)).magnitude() < 1e-5
+}
+
+test "a farm of one bus delivers what its inverters make" {
+  var site = samples.one_cable(1.0, 1.0)
+  site.cables.clear()
+  site.inverters[0].bus = "grid"
+  expect (solved(site, 50.0, -2.0).export - Complex(4.0, -2.0)).magnitude() < 1e-12
+}
+
+test "a cable with no inverters supplies its charging power" {
+  var site = samples.one_cable(0.01, 0.01)
+  site.inverters.clear()
+  site.cables[0].c_nf_per_km = 1000.0
+  expect solved(site, 50.0, 0.0).export.im.is_near(0.0314159, 1e-6)
+}
