@@ -1,3 +1,5 @@
+import random
+import ./circuit_laws { Answer }
 import ./farm { Farm }
 import ./samples
 
@@ -52,4 +54,42 @@ test "a cable with no inverters supplies its charging power" {
   site.inverters.clear()
   site.cables[0].c_nf_per_km = 1000.0
   expect solved(site, 50.0, 0.0).export.im.is_near(0.0314159, 1e-6)
+}
+
+test "any farm's solution obeys the circuit laws, and meets the request if it can" (seed: u64) {
+  var rng = random.new(seed)
+  site = samples.random_farm(edit rng)
+  request = samples.between(edit rng, -15.0, 15.0)
+  result = solved(site, F64(25 * rng.below(5)), request)
+
+  expect Answer(Network(site), result).is_lawful(site)
+  expect result.export.im.is_near(request, 1e-6)
+    or result.outputs.all(each => each.hold is not none)
+}
+
+test "any farm's losses are what it makes and doesn't deliver" (seed: u64) {
+  var rng = random.new(seed)
+  site = samples.random_farm(edit rng)
+  result = solved(site, 70.0, 2.0)
+  made = Complex(result.outputs.sum(each => each.mw), result.outputs.sum(each => each.mvar))
+
+  expect (made - result.export - result.total_loss(Network(site))).magnitude() < 1e-6
+}
+
+test "any farm's currents are those of the circuit laws" (seed: u64) {
+  var rng = random.new(seed)
+  site = samples.random_farm(edit rng)
+  circuit = Network(site)
+  result = solved(site, 70.0, 2.0)
+  answer = Answer(circuit, result)
+  expected = Map.of_pairs(
+    site.cables.map(each => (each.name, answer.cable_amps(site, each)))
+      + site.transformers.map(each => (each.name, answer.winding_amps(site, each)))
+  )
+
+  for i, branch in circuit.branches {
+    (at_from, at_to) = expected.get(branch.name) else panic("the branch is listed")
+    (from_amps, to_amps) = result.branch_amps(circuit, i)
+    expect from_amps.is_near(at_from.magnitude(), 1e-6) and to_amps.is_near(at_to.magnitude(), 1e-6)
+  }
 }

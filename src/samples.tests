@@ -1,4 +1,5 @@
 // Farms that the tests of several modules share.
+import random
 import ./farm { Farm }
 
 pub const meadow_json: Str = embed "../examples/meadow.json"
@@ -23,5 +24,98 @@ pub fn one_cable(r_ohms: F64, x_ohms: F64) -> Farm {
       },
     ],
     inverters: [farm.Inverter { name: "unit", bus: "field", mva: 10.0, peak_mw: 8.0 }],
+  }
+}
+
+pub fn between(edit rng: random.Rng, low: F64, high: F64) -> F64 {
+  low + (high - low) * rng.float()
+}
+
+// A plausible farm of up to six fields. It may have a weak grid, parallel transformers, a ring,
+// taps behind other taps, a deadband that hunts, thin cables and equipment that's switched off.
+pub fn random_farm(edit rng: random.Rng) -> Farm {
+  var site = Farm {
+    frequency_hz: if rng.below(2) == 0 { 50.0 } else { 60.0 },
+    grid: farm.Grid { bus: "grid", voltage_pu: between(edit rng, 0.95, 1.05) },
+    buses: [farm.Bus { name: "mv0", kv: 33.0 }, farm.Bus { name: "grid", kv: 132.0 }],
+  }
+
+  if rng.below(3) > 0 {
+    site.grid.short_circuit_mva = between(edit rng, 150.0, 900.0)
+  }
+
+  for i in 0..1 + rng.below(2) {
+    site.transformers.push(random_transformer(edit rng, "main{i}", "grid", "mv0", 25.0))
+  }
+
+  field_count = 1 + rng.below(6)
+  for i in 1..=field_count {
+    site.buses.push(farm.Bus { name: "mv{i}", kv: 33.0, min_pu: 0.95, max_pu: 1.04 })
+    site.buses.push(farm.Bus { name: "lv{i}", kv: 0.69 })
+    site.cables.push(random_cable(edit rng, "cable{i}", "mv{rng.below(i)}", "mv{i}"))
+    site.transformers.push(random_transformer(edit rng, "tx{i}", "mv{i}", "lv{i}", 5.0))
+    site.inverters.push(random_inverter(edit rng, "inverter{i}", "lv{i}"))
+  }
+
+  if rng.below(2) == 0 {
+    site.cables.push(random_cable(edit rng, "tie", "mv{field_count}", "mv0"))
+  }
+
+  site
+}
+
+fn random_cable(edit rng: random.Rng, name: Str, from: Str, to: Str) -> farm.Cable {
+  farm.Cable {
+    name,
+    from,
+    to,
+    km: between(edit rng, 0.05, 8.0),
+    r_ohm_per_km: between(edit rng, 0.05, 0.4),
+    x_ohm_per_km: between(edit rng, 0.1, 0.2),
+    c_nf_per_km: between(edit rng, 0.0, 350.0),
+    max_amps: between(edit rng, 70.0, 500.0),
+    connected: rng.below(10) > 0,
+  }
+}
+
+fn random_transformer(
+  edit rng: random.Rng,
+  name: Str,
+  high: Str,
+  low: Str,
+  mva: F64,
+) -> farm.Transformer {
+  is_main = high == "grid"
+  var tap = farm.Tap { lowest: -6, highest: 7, step_percent: 1.25, position: rng.below(5) - 2 }
+  if is_main or rng.below(4) == 0 {
+    tap.control = farm.TapControl { min_pu: 0.99, max_pu: between(edit rng, 0.999, 1.035) }
+  }
+
+  farm.Transformer {
+    name,
+    high,
+    low,
+    mva,
+    impedance_percent: between(edit rng, 5.0, 12.0),
+    load_loss_kw: mva * between(edit rng, 3.0, 10.0),
+    no_load_loss_kw: mva * between(edit rng, 0.0, 1.0),
+    magnetizing_kvar: mva * between(edit rng, 0.0, 5.0),
+    high_kv: (if is_main { 132.0 } else { 33.0 }) * between(edit rng, 0.98, 1.02),
+    low_kv: (if is_main { 33.0 } else { 0.69 }) * between(edit rng, 0.98, 1.02),
+    tap,
+  }
+}
+
+pub fn random_inverter(edit rng: random.Rng, name: Str, bus: Str) -> farm.Inverter {
+  farm.Inverter {
+    name,
+    bus,
+    mva: between(edit rng, 3.0, 5.0),
+    peak_mw: between(edit rng, 2.0, 5.0),
+    max_supply_mvar: between(edit rng, 1.0, 5.0),
+    max_absorb_mvar: between(edit rng, 1.0, 3.0),
+    max_amps: between(edit rng, 3500.0, 6000.0),
+    reactive_at_night: rng.below(3) > 0,
+    connected: rng.below(10) > 0,
   }
 }
