@@ -14,7 +14,7 @@ fn next_position(tap: Tap, position: Int, voltage_pu: F64) -> Int {
 }
 
 // A controlled tap rests outside its deadband only at the end of its range that would help.
-pub spec fn is_at_rest(tap: Tap, position: Int, voltage_pu: F64) -> Bool {
+spec fn is_at_rest(tap: Tap, position: Int, voltage_pu: F64) -> Bool {
   control = tap.control else return true
   (position >= tap.highest or not (voltage_pu > control.max_pu))
     and (position <= tap.lowest or not (voltage_pu < control.min_pu))
@@ -79,4 +79,14 @@ pub fn Walk.advance(edit self, voltages_pu: [F64]) -> Progress {
   @earlier.push(@positions)
   @positions = next
   :moved
+}
+
+// The indexes of the taps that move during a cycle.
+pub fn moving_in(cycle: [List<Int>]) -> List<Int> {
+  var moving = List<Int>()
+  for i, start in cycle[0] {
+    if cycle.any(positions => positions[i] != start) { moving.push(i) }
+  }
+
+  moving
 }

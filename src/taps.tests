@@ -39,3 +39,5 @@ test "one tap turning back isn't hunting until they all repeat" {
 
   expect walk.advance([1.0, 0.98]) == :hunting([[0, 0], [1, 0], [1, 1], [0, 1]])
 }
+
+expect moving_in([[3, 0, 1], [3, 1, 1]]) == [1]

@@ -1,0 +1,67 @@
+// Where the farm ends up when the grid asks it for reactive power, and whether that can be offered.
+import ./dispatch { Sunshine }
+import ./flow { Flow }
+import ./limits { Limit }
+import ./network { Network }
+import ./newton
+import ./taps
+
+pub type Outcome =
+  | offered(Flow)
+  | refused(Flow, List<Limit>)
+  | hunting(cycle: List<List<Int>>)
+  | diverged
+
+// Requests are in whole kvar, so that one that's printed can be asked for again exactly.
+pub fn to_mvar(kvar: Int) -> F64 { F64(kvar) / 1000.0 }
+
+// A request is met by anything that rounds to it.
+const request_tolerance_mvar = 0.0005
+
+pub fn operate(circuit: Network, sun: Sunshine, request_kvar: Int) -> Outcome {
+  claim if result is :offered(solved) {
+    solved.is_converged()
+      and limits.is_in_bounds(circuit, solved)
+      and (to_mvar(request_kvar) - solved.export.im).abs() <= 0.0005
+  }
+
+  claim if result is :offered(solved) | :refused(solved, _) {
+    taps.are_in_range(circuit.changers.map(changer => changer.tap), solved.positions)
+      and dispatch.all_respect_limits(solved.outputs, circuit.inverters)
+  }
+
+  // The plant controller is much faster than a tap, so it settles between one step and the next.
+  request_mvar = to_mvar(request_kvar)
+  var walk = taps.Walk(circuit.changers.map(changer => changer.tap))
+  loop {
+    solved = newton.solve(circuit, walk.positions, sun, request_mvar) else return :diverged
+    match walk.advance(circuit.changers.map(changer => solved.voltage_pu(changer.bus))) {
+      :moved => {}
+      :hunting(cycle) => return :hunting(cycle)
+      :settled => return judge(circuit, sun, request_mvar, solved)
+    }
+  }
+}
+
+fn judge(circuit: Network, sun: Sunshine, request_mvar: F64, take solved: Flow) -> Outcome {
+  var found = limits.breaches(circuit, solved)
+  shortfall = request_mvar - solved.export.im
+  is_met = shortfall.abs() <= request_tolerance_mvar
+  if is_met and found.is_empty() { return :offered(solved) }
+
+  if not is_met {
+    found += limits.exhaustion(circuit, sun, dispatch.direction_of(shortfall))
+  }
+
+  :refused(solved, found)
+}
+
+// Why the point isn't offered.
+pub fn Outcome.limits(self, circuit: Network) -> List<Limit> {
+  match self {
+    :offered(_) => []
+    :refused(_, found) => found
+    :hunting(cycle) => taps.moving_in(cycle).map(i => Limit.hunting(circuit.changers[i].name))
+    :diverged => [:no_convergence]
+  }
+}

@@ -1,0 +1,85 @@
+import random
+import ./circuit_laws { Answer }
+import ./farm { Farm }
+import ./samples
+
+fn limits_at(site: Farm, sun: Sunshine, request_kvar: Int) -> List<Text> {
+  circuit = Network(site)
+  operate(circuit, sun, request_kvar).limits(circuit).map(limit => limit.describe())
+}
+
+test "the main tap moves to bring the collector into its deadband" {
+  (request_kvar, direction) = each((5000, 1), (-5000, -1))
+  :offered(solved) = operate(Network(samples.meadow()), 50.0, request_kvar) else panic("refused")
+  expect solved.positions[0].sign() == direction
+  expect 0.99 <= solved.voltage_pu(1) <= 1.01
+}
+
+test "a deadband that lies between two steps hunts" {
+  var site = samples.meadow()
+  edit tap = site.transformers[0].tap else panic("main has a tap")
+  tap.control = farm.TapControl { min_pu: 1.018, max_pu: 1.022 }
+
+  expect operate(Network(site), 50.0, 0) is :hunting([[-1], [-2]])
+  expect limits_at(site, 50.0, 0) == ["tap hunting at main"]
+}
+
+test "a voltage just out of bounds is refused" {
+  // In the dark, the field is at 1 + 0.02 Q.
+  site = samples.one_cable(0.0, 2.0)
+  expect limits_at(site, 0.0, 4999).is_empty() and limits_at(site, 0.0, -4999).is_empty()
+  expect limits_at(site, 0.0, 5001) == ["high voltage at field"]
+  expect limits_at(site, 0.0, -5001) == ["low voltage at field"]
+}
+
+test "a current just out of bounds is refused" {
+  // At 10 kV, 100 A carry 1732.05 kvar.
+  var site = samples.one_cable(0.0, 2.0)
+  site.cables[0].max_amps = 100.0
+  site.inverters[0].max_amps = 200.0
+  expect limits_at(site, 0.0, 1732).is_empty()
+  expect limits_at(site, 0.0, each(1733, -3464)) == ["current in line"]
+  expect limits_at(site, 0.0, -3465) == ["current in line", "current in unit"]
+}
+
+test "charging current counts at whichever end carries it" {
+  var site = samples.one_cable(0.01, 0.01)
+  site.cables[0] = farm.Cable { ..site.cables[0], c_nf_per_km: 1000.0, max_amps: 1.0 }
+  if each(false, true) {
+    site.cables[0] = farm.Cable { ..site.cables[0], from: "field", to: "grid" }
+  }
+
+  expect limits_at(site, 0.0, 31) == ["current in line"]
+}
+
+test "a request that the inverters can't meet is refused" {
+  expect limits_at(samples.one_cable(0.0, 0.1), 100.0, 6000) == ["inverter ratings"]
+  expect limits_at(samples.meadow(), 0.0, 9000) == ["inverter Mvar limits", "inverters asleep"]
+}
+
+test "a flow that doesn't converge is refused" {
+  expect limits_at(samples.one_cable(0.0, 40.0), 100.0, 0) == ["no convergence"]
+}
+
+test "wherever the taps settle, the answer obeys the circuit laws" (seed: u64) {
+  var rng = random.new(seed)
+  site = samples.random_farm(edit rng)
+  circuit = Network(site)
+  match operate(circuit, F64(25 * rng.below(5)), rng.below(10_000) - 5000) {
+    :offered(solved) | :refused(solved, _) => expect Answer(circuit, solved).is_lawful(site)
+    :hunting(cycle) => expect not taps.moving_in(cycle).is_empty()
+    :diverged => panic("these farms are far from collapse")
+  }
+}
+
+test "a disconnected inverter changes nothing" (seed: u64, is_on_dead_bus: Bool) {
+  var rng = random.new(seed)
+  site = samples.random_farm(edit rng)
+  var larger = copy site
+  larger.buses.insert(0, farm.Bus { name: "island", kv: 0.69 })
+  extra = samples.random_inverter(edit rng, "extra", if is_on_dead_bus { "island" } else { "lv1" })
+  larger.inverters.insert(0, farm.Inverter { ..extra, connected: is_on_dead_bus })
+
+  request_kvar = rng.below(20_000) - 10_000
+  expect operate(Network(larger), 60.0, request_kvar) == operate(Network(site), 60.0, request_kvar)
+}
