@@ -33,7 +33,7 @@ pub fn live_part(farm: Farm) -> Farm {
 }
 
 // The equipment that's switched off, or cut off from the grid.
-pub fn disconnected_names(farm: Farm) -> List<Name> {
+pub fn disconnected_names(farm: Farm) -> List<Text> {
   live = Set.of(live_part(farm).equipment_names())
   farm.equipment_names().filter(name => not live.has(name))
 }

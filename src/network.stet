@@ -36,6 +36,7 @@ pub type Network {
   pub readonly inverters: List<Inverter>,
   pub readonly inverter_buses: List<Int>,
   pub readonly pattern: sparse.Pattern,
+  pub readonly disconnected: List<Text>,  // The names of the equipment that's left out.
 }
   // Every result is worked out from a Network, so a disconnected inverter can't contribute.
   claim every inverter in @inverters { inverter.connected }
@@ -66,6 +67,7 @@ pub fn Network.new(listed: Farm) -> Network {
     source: grid_source(grid, index_of(indexes, grid.bus)),
     inverter_buses: inverters.map(inverter => index_of(indexes, inverter.bus)),
     pattern: sparse.Pattern(buses.size, branches.map(branch => (branch.from, branch.to))),
+    disconnected: live.disconnected_names(listed),
     buses,
     branches,
     changers,

@@ -1,0 +1,61 @@
+// These tests run the real main on a simulated machine.
+import server/scenarios { CommandResult, run_command }
+import ./samples { meadow_json }
+
+const solve_output: Str = embed "../examples/meadow-solve.txt"
+
+fn with_tool(scene: fn()) {
+  scenarios.run(main, autostart: false, files: [("meadow.json", meadow_json)], scene)
+}
+
+// The example farm, with a deadband that's narrower than a tap step.
+fn hunting_json() -> Text {
+  meadow_json.replace(`"min_pu": 0.99, "max_pu": 1.01`, `"min_pu": 1.018, "max_pu": 1.022`)
+}
+
+test "solve reports a point that's offered" with scenarios {
+  with_tool(() => {
+    expect run_command("solve meadow.json --sun 80 --mvar -4")
+      == CommandResult { stdout: solve_output }
+  })
+}
+
+test "solve says why a point isn't offered, and still shows it" with scenarios {
+  with_tool(() => {
+    result = run_command("solve meadow.json --mvar 9 --grid-voltage 1.1")
+    expect result.exit_code == 1
+    expect result.stdout.lines()[0]
+      == "9.000 Mvar at 100% sun: not offered (high voltage at grid, inverter ratings)"
+    expect result.stdout.contains("main         9  at the end of its range\n")
+    expect result.stdout.count("held at its rating\n") == 4
+  })
+}
+
+test "solve reports hunting with its sequence, and shows no voltages" with scenarios {
+  with_tool(() => {
+    stdout = """
+      0.000 Mvar at 50% sun: not offered (tap hunting at main)
+      The tap of main repeats: -1, -2
+
+      Disconnected: spare
+
+      """
+    expect run_command("solve - --sun 50", input: hunting_json())
+      == CommandResult { exit_code: 1, stdout }
+  })
+}
+
+test "bad input exits with 2" with scenarios {
+  with_tool(() => {
+    expect run_command("solve x")
+      == CommandResult { exit_code: 2, stderr: "solarflow: \"x\": no such file or folder\n" }
+    expect run_command("solve -", input: meadow_json.replace("spare", "main")) == CommandResult {
+      exit_code: 2,
+      stderr: "solarflow: two pieces of equipment are named main\n",
+    }
+
+    for option in ["--sun 101", "--sun nan", "--mvar 1.2345", "--grid-voltage 0"] {
+      expect run_command("solve meadow.json {option}").exit_code == 2
+    }
+  })
+}
