@@ -27,6 +27,9 @@ pub fn Limit.describe(self) -> Text {
   }
 }
 
+// Whether it's a voltage or a current that's out of bounds.
+pub fn Limit.is_breach(self) -> Bool { self is :high_voltage(_) | :low_voltage(_) | :current(_) }
+
 pub spec fn is_in_bounds(circuit: Network, solved: Flow) -> Bool {
   (every i in 0..circuit.buses.size { is_bus_in_bounds(circuit, solved, i) })
     and (every i in 0..circuit.branches.size { is_branch_in_bounds(circuit, solved, i) })

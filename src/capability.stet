@@ -1,0 +1,151 @@
+// Searches for the reactive power that can be offered at one level of sunshine.
+//
+// It needn't be one interval. Just before a tap steps, a voltage may be out of bounds or the tap
+// may hunt, with good points on both sides. So the search starts from evenly spaced requests, and
+// bisects between any two neighbors that behave differently, until they're one kvar apart.
+import ./dispatch { Sunshine }
+import ./limits { Limit }
+import ./network { Network }
+import ./point
+
+const samples_per_direction = 32
+
+// The first and last requests are more than any farm has, so that every band has two edges.
+const unreachable_kvar = 1 << 60
+
+// One end of a band, and what refuses the next kvar beyond it.
+pub data Edge { kvar: Int, export_mw: F64, loss_mw: F64, limits: List<Limit> }
+
+pub data Band { low: Edge, high: Edge }
+
+pub data Capability {
+  sun: Sunshine,
+  bands: List<Band>,       // In rising order, with a gap between each and the next.
+  obstacles: List<Limit>,  // If there are no bands, why not.
+}
+
+// What became of one request. `positions` has one entry for taps that settled, or a cycle.
+type Trial { kvar: Int, positions: List<List<Int>>, verdict: Verdict }
+
+type Verdict = offered(export_mw: F64, loss_mw: F64) | refused(List<Limit>)
+
+pub fn Capability.new(circuit: Network, sun: Sunshine) -> Capability {
+  trials = survey(circuit, sun)
+  bands = bands_of(trials)
+  Capability { sun, obstacles: if bands.is_empty() { obstacles_in(trials) } else { [] }, bands }
+}
+
+fn Trial.new(circuit: Network, sun: Sunshine, kvar: Int) -> Trial {
+  outcome = point.operate(circuit, sun, kvar)
+  Trial {
+    kvar,
+    positions: match outcome {
+      :offered(solved) | :refused(solved, _) => [solved.positions]
+      :hunting(cycle) => cycle.sorted()
+      :diverged => []
+    },
+    verdict: if outcome is :offered(solved) {
+      :offered(solved.export.re, solved.total_loss(circuit).re)
+    } else {
+      :refused(outcome.limits(circuit))
+    },
+  }
+}
+
+fn Trial.is_offered(self) -> Bool { @verdict is :offered(_, _) }
+
+fn Trial.limits(self) -> [Limit] {
+  if @verdict is :refused(found) { found } else { [] }
+}
+
+// Whether the requests between two trials can be taken to end as they did.
+fn Trial.is_like(self, other: Trial) -> Bool {
+  if @positions != other.positions { return false }
+  if @is_offered() { other.is_offered() } else { @limits().any(limit => other.limits().has(limit)) }
+}
+
+fn first_requests(circuit: Network) -> List<Int> {
+  total_kva = 1000.0 * circuit.inverters.sum(inverter => F64(inverter.mva))
+  spacing = 1
+    + ((total_kva / F64(samples_per_direction)).floor().to_int() else panic("ratings are bounded"))
+  List.filled_by(2 * samples_per_direction + 1, i => (i - samples_per_direction) * spacing)
+}
+
+// Returns trials in rising order.
+fn survey(circuit: Network, sun: Sunshine) -> List<Trial> {
+  var done: List<Trial> = [Trial(circuit, sun, -unreachable_kvar)]
+  var pending: List<Trial> = [Trial(circuit, sun, unreachable_kvar)]
+  for kvar in reverse first_requests(circuit) { pending.push(Trial(circuit, sun, kvar)) }
+
+  while pending.pop() is some(above) {
+    below = done[done.size - 1]
+    if above.kvar - below.kvar <= 1 or below.is_like(above) {
+      done.push(above)
+    } else {
+      middle = Trial(circuit, sun, below.kvar + (above.kvar - below.kvar) / 2)
+      pending.push(above)
+      pending.push(middle)
+    }
+  }
+
+  done
+}
+
+// Each run of trials that were offered is a band.
+fn bands_of(trials: [Trial]) -> List<Band> {
+  offered_runs(trials).map(((first, last)) => Band {
+    low: edge(trials[first], trials[first - 1]),
+    high: edge(trials[last], trials[last + 1]),
+  })
+}
+
+// The first and last index of each run.
+fn offered_runs(trials: [Trial]) -> List<(Int, Int)> {
+  var runs = List<(Int, Int)>(), first = 0
+  for i, trial in trials {
+    if trial.is_offered() { continue }
+    if first < i { runs.push((first, i - 1)) }
+    first = i + 1
+  }
+
+  runs
+}
+
+fn edge(inside: Trial, outside: Trial) -> Edge {
+  :offered(export_mw, loss_mw) = inside.verdict else panic("a band's ends are offered")
+  Edge { kvar: inside.kvar, export_mw, loss_mw, limits: outside.limits() }
+}
+
+// Why nothing is offered. Asking for too much always runs the inverters out or collapses the
+// voltage, so those only count if no request was delivered at all.
+fn obstacles_in(trials: [Trial]) -> List<Limit> {
+  delivered = trials.filter(trial => trial.limits().all(limit => limit.is_breach()))
+  var found = decisive_limits(if delivered.is_empty() { trials } else { delivered[..] })
+  for trial in trials {
+    for limit in trial.limits() {
+      if limit is :hunting(_) { found.push_unique(limit) }
+    }
+  }
+
+  found
+}
+
+// The limits that all of these trials meet. If there are none, then clearing one only meets
+// another, so it's those of the trials that meet the fewest.
+fn decisive_limits(trials: [Trial]) -> List<Limit> {
+  var counts = Map<Limit, Int>()
+  for trial in trials {
+    for limit in trial.limits() { counts.increment(limit) }
+  }
+
+  counts.retain((_, count) => count == trials.size)
+  if counts.size > 0 { return counts.keys() }
+
+  fewest = trials.map(trial => trial.limits().size).min()
+  var found = Set<Limit>()
+  for trial in trials {
+    if trial.limits().size == fewest { found.extend(trial.limits()) }
+  }
+
+  found.keys()
+}
