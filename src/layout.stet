@@ -14,13 +14,17 @@ pub fn listed(items: [Text]) -> Text { printf.replace_control_chars(items.join("
 
 // A table of names, then numbers, then remarks, with a blank line above it. With no rows it's
 // empty.
-pub fn section(headings: List<Text>, rows: List<List<Text>>) -> Text {
+pub fn section(headings: List<Text>, rows: List<List<Text>>, remarks: Str = "") -> Text {
   if rows.is_empty() { return "" }
 
   var alignments = List.filled(headings.size, unicode.Align.right)
   alignments[0] = :left
-  lines = unicode.format_table([headings] + rows, alignments)
+  lines = unicode.format_table([headings + [remarks]] + rows, alignments)
   "\n" + lines.lines().map(line => "{line.trim_end()}\n").join("")
+}
+
+pub fn disconnected_note(names: [Text]) -> Text {
+  if names.is_empty() { "" } else { "\nDisconnected: {listed(names)}\n" }
 }
 
 expect fixed(-0.0001, 3) == "0.000" and fixed(-0.25, 2) == "-0.25"

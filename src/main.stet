@@ -1,11 +1,15 @@
 // The command line. This is the only module that reads or prints.
 import cli
 import io
+import parallel
 import system
+import ./capability { Capability }
+import ./chart
 import ./dispatch { Sunshine }
 import ./farm
 import ./network { Network }
 import ./point_report
+import ./range_report
 
 // Solves a solar farm's power flow, and maps the reactive power that it can offer the grid.
 data Options {
@@ -15,6 +19,7 @@ data Options {
 
 type Command =
   | solve(farm: cli.FileOrDash, Solve)  // report the voltages, currents and losses at one point
+  | range(farm: cli.FileOrDash, Range)  // map the reactive power on offer, and what limits it
 
 type Mvar = Decimal(3)
 
@@ -23,8 +28,13 @@ data Solve {
   mvar: Mvar = 0,         // the reactive power to supply to the grid, or if negative, to absorb
 }
 
+data Range {
+  sun: List<Sunshine> = [],  // a level to map, in place of every 10%
+}
+
 Options is cli.Cli { grid_voltage as "--grid-voltage PU", command as "COMMAND" }
 Solve is cli.Cli { sun as "--sun PERCENT", mvar as "--mvar MVAR" }
+Range is cli.Cli { sun as "--sun PERCENT" }
 
 table Exit    | code: u8 {
   offered     | 0
@@ -41,11 +51,30 @@ fn load(file: cli.FileOrDash, options: Options) -> Network {
   Network(site)
 }
 
+fn Range.levels(self) -> List<Sunshine> {
+  if @sun.is_empty() {
+    return [0.0, 10.0, 20.0, 30.0, 40.0, 50.0, 60.0, 70.0, 80.0, 90.0, 100.0]
+  }
+
+  var levels = @sun.sorted_by(level => level)
+  levels.dedup()
+  levels
+}
+
 fn run(options: Options) -> Answer {
   match options.command {
     :solve(file, solve) => {
       report = point_report.Report(load(file, options), solve.sun, solve.mvar.units)
       Answer { text: report.text(), is_offered: report.offered }
+    }
+    :range(file, range) => {
+      circuit = load(file, options)
+      levels = parallel.map(range.levels(), sun => Capability(circuit, sun))
+      report = range_report.Report(circuit, levels)
+      Answer {
+        text: report.text() + chart.draw(levels),
+        is_offered: levels.all(level => not level.bands.is_empty()),
+      }
     }
   }
 }

@@ -3,6 +3,7 @@ import server/scenarios { CommandResult, run_command }
 import ./samples { meadow_json }
 
 const solve_output: Str = embed "../examples/meadow-solve.txt"
+const range_output: Str = embed "../examples/meadow-range.txt"
 
 fn with_tool(scene: fn()) {
   scenarios.run(main, autostart: false, files: [("meadow.json", meadow_json)], scene)
@@ -57,5 +58,43 @@ test "bad input exits with 2" with scenarios {
     for option in ["--sun 101", "--sun nan", "--mvar 1.2345", "--grid-voltage 0"] {
       expect run_command("solve meadow.json {option}").exit_code == 2
     }
+  })
+}
+
+test "range maps every tenth of full sun" with scenarios {
+  with_tool(() => {
+    expect run_command("range meadow.json") == CommandResult { stdout: range_output }
+  })
+}
+
+test "solve offers each end that range prints, and names the same limit just beyond it"
+    with scenarios {
+  with_tool(() => {
+    ends = range_output.lines().filter(line => line.contains(" from ") or line.contains(" to "))
+    expect ends.size == 24
+
+    var sun = ""
+    for line in ends {
+      if line.cut('%') is (level, some(_)) { sun = level }
+      words = line[4..].words().list()
+      mvar = Mvar.read(words[1]) else panic("expected a number")
+      beyond = mvar + Mvar.units(if words[0] == "from" { -1 } else { 1 })
+
+      expect run_command("solve meadow.json --sun {sun} --mvar {mvar}").exit_code == 0
+      refusal = run_command("solve meadow.json --sun {sun} --mvar {beyond}")
+      expect refusal.stdout.contains("not offered ({words[4..].join(" ")})")
+    }
+  })
+}
+
+test "range takes chosen levels, and exits with 1 if one offers nothing" with scenarios {
+  with_tool(() => {
+    thin = meadow_json.replace(`"max_amps": 150`, `"max_amps": 100`)
+    result = run_command("range - --sun 100 --sun 12.5 --sun 100", input: thin)
+    lines = result.stdout.lines().map(line => line.words().list().join(" "))
+
+    expect result.exit_code == 1
+    expect lines[2].starts_with("12.5% from")
+    expect lines[4] == "100% none current in south-feeder" and lines[5] == ""
   })
 }

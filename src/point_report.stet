@@ -125,8 +125,7 @@ pub fn Report.text(self) -> Text {
   }
 
   if @solution is some(solution) { text += solution.text() }
-  if not @disconnected.is_empty() { text += "\nDisconnected: {listed(@disconnected)}\n" }
-  text
+  text + layout.disconnected_note(@disconnected)
 }
 
 fn Solution.text(self) -> Text {

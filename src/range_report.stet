@@ -1,0 +1,66 @@
+// The report on the reactive power that's offered at each level of sunshine.
+import ./capability { Capability, Edge }
+import ./layout { fixed, listed, section }
+import ./network { Network }
+import ./point
+
+// In a large farm, hundreds of buses may be out of bounds together.
+const limits_shown = 4
+
+pub data Report { levels: List<Level>, disconnected: List<Text> }
+pub data Level { sun_percent: F64, ranges: List<Range>, obstacles: List<Text> }
+pub data Range { from: End, to: End }
+pub data End { mvar: F64, export_mw: F64, loss_kw: F64, limits: List<Text> }
+
+pub fn Report.new(circuit: Network, levels: [Capability]) -> Report {
+  Report { levels: levels.map(level => Level(level)), disconnected: circuit.disconnected }
+}
+
+fn Level.new(found: Capability) -> Level {
+  Level {
+    sun_percent: found.sun,
+    ranges: found.bands.map(band => Range { from: End(band.low), to: End(band.high) }),
+    obstacles: found.obstacles.map(limit => limit.describe()),
+  }
+}
+
+fn End.new(edge: Edge) -> End {
+  End {
+    mvar: point.to_mvar(edge.kvar),
+    export_mw: edge.export_mw,
+    loss_kw: 1000.0 * edge.loss_mw,
+    limits: edge.limits.map(limit => limit.describe()),
+  }
+}
+
+pub fn Report.text(self) -> Text {
+  headings: List<Text> = ["Sun", "", "Mvar", "MW", "kW lost"]
+  section(headings, @levels.flat_map(level => level.rows()), remarks: "Limited by")
+    + layout.disconnected_note(@disconnected)
+}
+
+fn Level.rows(self) -> List<List<Text>> {
+  sun = "{@sun_percent}%"
+  if @ranges.is_empty() { return [[sun, "", "none", "", "", summary(@obstacles)]] }
+
+  var rows = List<List<Text>>()
+  for range in @ranges {
+    rows.push(range.from.cells("from"))
+    rows.push(range.to.cells("to"))
+  }
+
+  rows[0][0] = sun
+  rows
+}
+
+fn End.cells(self, side: Str) -> List<Text> {
+  ["", side, fixed(@mvar, 3), fixed(@export_mw, 3), fixed(@loss_kw, 1), summary(@limits)]
+}
+
+fn summary(limits: [Text]) -> Text {
+  shown = listed(limits.first_items(limits_shown))
+  if limits.size > limits_shown { "{shown} and {limits.size - limits_shown} more" } else { shown }
+}
+
+expect summary(["a", "b", "c", "d"]) == "a, b, c, d"
+expect summary(["a", "b", "c", "d", "e", "f"]) == "a, b, c, d and 2 more"
