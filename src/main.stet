@@ -1,6 +1,7 @@
 // The command line. This is the only module that reads or prints.
 import cli
 import io
+import json { Json }
 import parallel
 import system
 import ./capability { Capability }
@@ -14,6 +15,7 @@ import ./range_report
 // Solves a solar farm's power flow, and maps the reactive power that it can offer the grid.
 data Options {
   grid_voltage: farm.PerUnit?,  // use this grid voltage in place of the file's
+  as_json: Bool,                // print JSON, for other programs
   command: Command,
 }
 
@@ -32,7 +34,10 @@ data Range {
   sun: List<Sunshine> = [],  // a level to map, in place of every 10%
 }
 
-Options is cli.Cli { grid_voltage as "--grid-voltage PU", command as "COMMAND" }
+Options is cli.Cli {
+  grid_voltage as "--grid-voltage PU", as_json as "--json", command as "COMMAND"
+}
+
 Solve is cli.Cli { sun as "--sun PERCENT", mvar as "--mvar MVAR" }
 Range is cli.Cli { sun as "--sun PERCENT" }
 
@@ -63,21 +68,26 @@ fn Range.levels(self) -> List<Sunshine> {
 
 fn run(options: Options) -> Answer {
   match options.command {
-    :solve(file, solve) => {
-      report = point_report.Report(load(file, options), solve.sun, solve.mvar.units)
-      Answer { text: report.text(), is_offered: report.offered }
-    }
-    :range(file, range) => {
-      circuit = load(file, options)
-      levels = parallel.map(range.levels(), sun => Capability(circuit, sun))
-      report = range_report.Report(circuit, levels)
-      Answer {
-        text: report.text() + chart.draw(levels),
-        is_offered: levels.all(level => not level.bands.is_empty()),
-      }
-    }
+    :solve(file, solve) => solve.answer(load(file, options), options.as_json)
+    :range(file, range) => range.answer(load(file, options), options.as_json)
   }
 }
+
+fn Solve.answer(self, circuit: Network, as_json: Bool) -> Answer {
+  report = point_report.Report(circuit, @sun, @mvar.units)
+  Answer { text: if as_json { to_json(report) } else { report.text() }, is_offered: report.offered }
+}
+
+fn Range.answer(self, circuit: Network, as_json: Bool) -> Answer {
+  levels = parallel.map(@levels(), sun => Capability(circuit, sun))
+  report = range_report.Report(circuit, levels)
+  Answer {
+    text: if as_json { to_json(report) } else { report.text() + chart.draw(levels) },
+    is_offered: levels.all(level => not level.bands.is_empty()),
+  }
+}
+
+fn to_json<T: Json>(report: T) -> Text { json.pretty(json.encode(report)) + "\n" }
 
 fn complain(exit: Exit, message: Str) -> u8 {
   io.report(exit.code, "solarflow: {system.unquoted_line(message)}")

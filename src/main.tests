@@ -1,4 +1,5 @@
 // These tests run the real main on a simulated machine.
+import json
 import server/scenarios { CommandResult, run_command }
 import ./samples { meadow_json }
 
@@ -96,5 +97,27 @@ test "range takes chosen levels, and exits with 1 if one offers nothing" with sc
     expect result.exit_code == 1
     expect lines[2].starts_with("12.5% from")
     expect lines[4] == "100% none current in south-feeder" and lines[5] == ""
+  })
+}
+
+test "solve prints JSON" with scenarios {
+  with_tool(() => {
+    held = json.parse(run_command("solve meadow.json --mvar 4.5 --json").stdout)
+    expect held.at("offered").bool()
+    expect held.at("solution").at("export_mvar").float().is_near(4.5, 1e-6)
+    expect held.at("solution").at("inverters").item(0).at("hold").text() == "rating"
+
+    hunting = json.parse(run_command("solve - --sun 50 --json", input: hunting_json()).stdout)
+    expect not hunting.at("offered").bool()
+    expect hunting.at("hunting").item(0).at("positions").decode<List<Int>>() == [-1, -2]
+  })
+}
+
+test "range prints JSON" with scenarios {
+  with_tool(() => {
+    report = json.parse(run_command("range meadow.json --sun 90 --json").stdout)
+    end = report.at("levels").item(0).at("ranges").item(0).at("from")
+    expect end.at("mvar").float() == -11.099
+    expect end.at("limits").decode<List<Text>>() == ["current in south-feeder"]
   })
 }

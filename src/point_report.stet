@@ -1,4 +1,5 @@
 // The report on one operating point, by name and in the engineer's units.
+import json { Json }
 import ./dispatch { Hold, Sunshine }
 import ./flow { Flow }
 import ./layout { fixed, listed, section }
@@ -6,7 +7,7 @@ import ./network { Network }
 import ./point { Outcome }
 import ./taps
 
-pub data Report {
+pub data Report is Json {
   sun_percent: F64,
   request_mvar: F64,
   offered: Bool,

@@ -1,4 +1,5 @@
 // The report on the reactive power that's offered at each level of sunshine.
+import json { Json }
 import ./capability { Capability, Edge }
 import ./layout { fixed, listed, section }
 import ./network { Network }
@@ -7,7 +8,7 @@ import ./point
 // In a large farm, hundreds of buses may be out of bounds together.
 const limits_shown = 4
 
-pub data Report { levels: List<Level>, disconnected: List<Text> }
+pub data Report is Json { levels: List<Level>, disconnected: List<Text> }
 pub data Level { sun_percent: F64, ranges: List<Range>, obstacles: List<Text> }
 pub data Range { from: End, to: End }
 pub data End { mvar: F64, export_mw: F64, loss_kw: F64, limits: List<Text> }
