@@ -1,0 +1,71 @@
+#!/usr/bin/env python3
+"""Runs the built program on a farm of FIELDS fields, and checks its map against single solves."""
+import json
+import os
+import subprocess
+
+FIELDS = int(os.environ.get("FIELDS", 200))
+FIELDS_PER_FEEDER = 5
+FIELDS_PER_COLLECTOR = 100
+
+
+def cable(name, start, end, km):
+    return {"name": name, "from": start, "to": end, "km": km, "r_ohm_per_km": 0.1,
+            "x_ohm_per_km": 0.11, "c_nf_per_km": 280, "max_amps": 450}
+
+
+def transformer(name, high, low, mva, impedance_percent):
+    return {"name": name, "high": high, "low": low, "mva": mva,
+            "impedance_percent": impedance_percent, "load_loss_kw": 5 * mva}
+
+
+def make_farm():
+    buses, cables, transformers, inverters = [{"name": "grid", "kv": 400}], [], [], []
+    tap = {"lowest": -10, "highest": 10, "step_percent": 1.25,
+           "control": {"min_pu": 0.99, "max_pu": 1.01}}
+    for i in range(FIELDS):
+        collector = f"collector{i // FIELDS_PER_COLLECTOR}"
+        if i % FIELDS_PER_COLLECTOR == 0:
+            buses.append({"name": collector, "kv": 33})
+            main = transformer(f"main{i}", "grid", collector, 450, 12 + i % 7 / 3)
+            transformers.append({**main, "tap": tap})
+
+        buses += [{"name": f"mv{i}", "kv": 33}, {"name": f"lv{i}", "kv": 0.69}]
+        upstream = f"mv{i - 1}" if i % FIELDS_PER_FEEDER else collector
+        cables.append(cable(f"cable{i}", upstream, f"mv{i}", 0.3 + i % 11 / 10))
+        if (i + 1) % (2 * FIELDS_PER_FEEDER) == 0:
+            cables.append(cable(f"ring{i}", f"mv{i - FIELDS_PER_FEEDER}", f"mv{i}", 1))
+        transformers.append(transformer(f"tx{i}", f"mv{i}", f"lv{i}", 4.4, 7))
+        inverters.append({"name": f"inverter{i}", "bus": f"lv{i}", "mva": 4,
+                          "peak_mw": 3.3 + i % 13 / 20})
+
+    return {"frequency_hz": 50, "grid": {"bus": "grid", "short_circuit_mva": 60 * FIELDS},
+            "buses": buses, "cables": cables, "transformers": transformers, "inverters": inverters}
+
+
+def run(exit_code, *arguments):
+    command = [os.environ["PROGRAM"], *arguments, "farm.json", "--json"]
+    done = subprocess.run(command, capture_output=True, text=True)
+    assert done.returncode == exit_code, (arguments, done.returncode, done.stderr)
+    return json.loads(done.stdout)
+
+
+def check_end(sun, end, outward_mvar):
+    solution = run(0, "solve", f"--sun={sun}", f"--mvar={end['mvar']:.3f}")["solution"]
+    assert all(0.9 <= bus["pu"] <= 1.1 for bus in solution["buses"])
+    assert all(branch["loading_percent"] <= 100 for branch in solution["branches"])
+    made_mw = sum(inverter["mw"] for inverter in solution["inverters"])
+    assert abs(made_mw - solution["export_mw"] - solution["loss_kw"] / 1000) < 1e-5
+
+    beyond = run(1, "solve", f"--sun={sun}", f"--mvar={end['mvar'] + outward_mvar:.3f}")
+    assert beyond["limits"] == end["limits"] != ["no convergence"]
+
+
+with open("farm.json", "w") as file:
+    json.dump(make_farm(), file)
+
+levels = run(0, "range")["levels"]
+assert len(levels) == 11
+for level in levels:
+    check_end(level["sun_percent"], level["ranges"][0]["from"], -0.001)
+    check_end(level["sun_percent"], level["ranges"][-1]["to"], 0.001)
