@@ -29,13 +29,40 @@ type Trial { kvar: Int, positions: List<List<Int>>, verdict: Verdict }
 
 type Verdict = offered(export_mw: F64, loss_mw: F64) | refused(List<Limit>)
 
+// The edge's own request is offered, and the next one outward is refused by the limits it names.
+spec fn is_exact(end: Edge, outward: Int, circuit: Network, sun: Sunshine) -> Bool {
+  is_offered(circuit, sun, end.kvar) and is_refused(circuit, sun, end.kvar + outward, end.limits)
+}
+
+spec fn is_offered(circuit: Network, sun: Sunshine, kvar: Int) -> Bool {
+  point.operate(circuit, sun, kvar) is :offered(_)
+}
+
+spec fn is_refused(circuit: Network, sun: Sunshine, kvar: Int, by_limits: [Limit]) -> Bool {
+  not is_offered(circuit, sun, kvar)
+    and point.operate(circuit, sun, kvar).limits(circuit) == by_limits
+}
+
 pub fn Capability.new(circuit: Network, sun: Sunshine) -> Capability {
+  claim every band in result.bands {
+    is_exact(band.low, -1, circuit, sun) and is_exact(band.high, 1, circuit, sun)
+  }
+
   trials = survey(circuit, sun)
   bands = bands_of(trials)
   Capability { sun, obstacles: if bands.is_empty() { obstacles_in(trials) } else { [] }, bands }
 }
 
+spec fn is_faithful(trial: Trial, circuit: Network, sun: Sunshine) -> Bool {
+  match trial.verdict {
+    :offered(_, _) => is_offered(circuit, sun, trial.kvar)
+    :refused(found) => is_refused(circuit, sun, trial.kvar, found)
+  }
+}
+
 fn Trial.new(circuit: Network, sun: Sunshine, kvar: Int) -> Trial {
+  claim result.kvar == kvar and is_faithful(result, circuit, sun)
+
   outcome = point.operate(circuit, sun, kvar)
   Trial {
     kvar,
@@ -71,15 +98,32 @@ fn first_requests(circuit: Network) -> List<Int> {
   List.filled_by(2 * samples_per_direction + 1, i => (i - samples_per_direction) * spacing)
 }
 
+// Wherever the verdict changes, the requests are one kvar apart.
+spec fn has_sharp_edges(trials: [Trial]) -> Bool {
+  every i in 1..trials.size {
+    trials[i].is_offered() == trials[i - 1].is_offered() or trials[i].kvar == trials[i - 1].kvar + 1
+  }
+}
+
 // Returns trials in rising order.
 fn survey(circuit: Network, sun: Sunshine) -> List<Trial> {
+  claim every trial in result { is_faithful(trial, circuit, sun) }
+  claim has_sharp_edges(result)
+
   var done: List<Trial> = [Trial(circuit, sun, -unreachable_kvar)]
   var pending: List<Trial> = [Trial(circuit, sun, unreachable_kvar)]
-  for kvar in reverse first_requests(circuit) { pending.push(Trial(circuit, sun, kvar)) }
+  for kvar in reverse first_requests(circuit) {
+    invariant every trial in pending { is_faithful(trial, circuit, sun) }
+
+    pending.push(Trial(circuit, sun, kvar))
+  }
 
   while pending.pop() is some(above) {
+    invariant every trial in pending { is_faithful(trial, circuit, sun) }
+    invariant every trial in done { is_faithful(trial, circuit, sun) }
+
     below = done[done.size - 1]
-    if above.kvar - below.kvar <= 1 or below.is_like(above) {
+    if above.kvar == below.kvar + 1 or below.is_like(above) {
       done.push(above)
     } else {
       middle = Trial(circuit, sun, below.kvar + (above.kvar - below.kvar) / 2)
@@ -99,10 +143,22 @@ fn bands_of(trials: [Trial]) -> List<Band> {
   })
 }
 
+spec fn is_run(trials: [Trial], first: Int, last: Int) -> Bool {
+  0 <= first <= last < trials.size - 1
+    and (first == 0 or not trials[first - 1].is_offered())
+    and not trials[last + 1].is_offered()
+    and every i in first..=last { trials[i].is_offered() }
+}
+
 // The first and last index of each run.
 fn offered_runs(trials: [Trial]) -> List<(Int, Int)> {
+  claim every run in result { is_run(trials, run.0, run.1) }
+
   var runs = List<(Int, Int)>(), first = 0
   for i, trial in trials {
+    invariant 0 <= first <= i and (first == 0 or not trials[first - 1].is_offered())
+    invariant every j in first..i { trials[j].is_offered() }
+
     if trial.is_offered() { continue }
     if first < i { runs.push((first, i - 1)) }
     first = i + 1

@@ -25,6 +25,13 @@ pub fn operate(circuit: Network, sun: Sunshine, request_kvar: Int) -> Outcome {
       and (to_mvar(request_kvar) - solved.export.im).abs() <= 0.0005
   }
 
+  // No tap is about to move, so a point in a hunting cycle is never offered.
+  claim if result is :offered(solved) {
+    every i, changer in circuit.changers {
+      taps.is_at_rest(changer.tap, solved.positions[i], solved.voltage_pu(changer.bus))
+    }
+  }
+
   claim if result is :offered(solved) | :refused(solved, _) {
     taps.are_in_range(circuit.changers.map(changer => changer.tap), solved.positions)
       and dispatch.all_respect_limits(solved.outputs, circuit.inverters)

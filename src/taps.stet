@@ -14,7 +14,7 @@ fn next_position(tap: Tap, position: Int, voltage_pu: F64) -> Int {
 }
 
 // A controlled tap rests outside its deadband only at the end of its range that would help.
-spec fn is_at_rest(tap: Tap, position: Int, voltage_pu: F64) -> Bool {
+pub spec fn is_at_rest(tap: Tap, position: Int, voltage_pu: F64) -> Bool {
   control = tap.control else return true
   (position >= tap.highest or not (voltage_pu > control.max_pu))
     and (position <= tap.lowest or not (voltage_pu < control.min_pu))
