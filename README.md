@@ -1,3 +1,57 @@
 # solarflow
 
-Solves the voltages across a solar farm, and maps the reactive power that it can offer the grid.
+Solves the alternating current voltages across a solar farm by Newton's method, moving transformer taps and holding inverters at their ratings. It maps the reactive power that the farm can offer the grid at each level of sunshine, and names what limits it.
+
+Build it with `stet release -o out/solarflow`, and then:
+
+    out/solarflow solve examples/meadow.json --sun 80 --mvar -4
+    out/solarflow range examples/meadow.json
+    out/solarflow range examples/meadow.json --sun 50 --sun 100 --grid-voltage 1.05 --json
+
+- `solve` asks for `--mvar` at the grid's bus, and reports the voltages, currents, losses, taps and inverters ([its output](examples/meadow-solve.txt)). Positive Mvar are supplied to the grid, and negative are absorbed.
+- `range` lists and draws what's on offer, at every 10% of sun or at the levels you name ([its output](examples/meadow-range.txt)).
+
+A level can have several ranges. Here a feeder is overloaded until the tap takes its next step:
+
+    Sun            Mvar      MW  kW lost  Limited by
+    100%  from   -8.355  15.572    428.1  current in south-feeder
+            to   -8.257  15.574    425.7  current in south-feeder
+          from   -8.035  15.571    429.4  current in south-feeder
+            to    4.896  15.587    412.7  inverter ratings
+
+The exit code is 0 if the point is offered, or every level offers something, and 1 if not. It's 2 for bad input, and 3 if the output couldn't be written.
+
+## Listing a farm
+A farm is a JSON file such as [meadow.json](examples/meadow.json), or `-` for standard input. Rings and parallel branches are fine. Unknown fields are refused.
+
+| Part | Required | Optional, with its default |
+|-|-|-|
+| the file | `frequency_hz`, `grid`, `buses` | `cables`, `transformers`, `inverters` |
+| `grid` | `bus` | `voltage_pu` (1), `short_circuit_mva` (infinite), `x_over_r` (10) |
+| a bus | `name`, `kv` | `min_pu` (0.9), `max_pu` (1.1) |
+| a cable | `name`, `from`, `to`, `km`, `r_ohm_per_km`, `x_ohm_per_km`, `max_amps` | `c_nf_per_km` (0), `connected` (true) |
+| a transformer | `name`, `high`, `low`, `mva`, `impedance_percent`, `load_loss_kw` | `no_load_loss_kw` (0), `magnetizing_kvar` (0), `high_kv` and `low_kv` (its buses'), `tap`, `connected` (true) |
+| its `tap` | `lowest`, `highest`, `step_percent` | `position` (0), `control` (the tap is fixed) |
+| the tap's `control` | `min_pu`, `max_pu`: the deadband for the low side's voltage | |
+| an inverter | `name`, `bus`, `mva`, `peak_mw`: its output in full sun, before clipping | `max_supply_mvar`, `max_absorb_mvar` and `max_amps` (only the rating limits it), `reactive_at_night` (true), `connected` (true) |
+
+[NOTES.md](NOTES.md) has the modeling choices, which you should read before you rely on a result.
+
+## How far to trust it
+**Proved,** for every input on which the calculation returns:
+- A tap moves at most one whole step in a round, and never leaves its range.
+- Taps are found to be hunting exactly when they would go back to earlier positions. At an offered point, no tap is about to move.
+- No inverter exceeds its Mvar limits, or its rating by more than a part in a trillion.
+- An inverter that's marked as disconnected isn't in the circuit that's solved. Finding those that are cut off behind an open cable or transformer is only tested.
+- Both ends of each range are offered, and the request one kvar further out is refused, by the limits that are named.
+
+**Checked on every call,** with a proof that the check can't be skipped: an offered point balances power at every bus to 10 VA, meets the request to half a kvar, and has every voltage and current in bounds.
+
+**Only tested:**
+- The electrical formulas behind that check. Solutions of generated farms are judged by a separate model in volts and ohms, and small cases by closed forms.
+- That Newton's method finds a solution where there's a stable one, and that the search for ranges ends.
+- That every request between the ends of a range is offered, and no range is missed. The search tries 65 evenly spaced requests, and bisects wherever neighbors differ in their taps or their verdict. It could miss something narrow between two that agree. `solve` checks any one request.
+- That each refusal names the right equipment, reading the file, and printing the reports.
+
+## Speed
+On four cores, `range` takes 0.03 s for the example, 5 s for 200 inverters on 400 buses with 2 controlled taps, and 100 s for 1,000 inverters on 2,000 buses with 10. Its time grows with the buses times the controlled taps. `solve` takes 0.04 s on the largest.
