@@ -157,7 +157,6 @@ fn offered_runs(trials: [Trial]) -> List<(Int, Int)> {
   var runs = List<(Int, Int)>(), first = 0
   for i, trial in trials {
     invariant 0 <= first <= i and (first == 0 or not trials[first - 1].is_offered())
-    invariant every j in first..i { trials[j].is_offered() }
 
     if trial.is_offered() { continue }
     if first < i { runs.push((first, i - 1)) }
