@@ -46,6 +46,9 @@ pub type Walk {
 pub type Progress = settled | moved | hunting(cycle: List<List<Int>>)
 
 pub fn Walk.new(take taps: List<Tap>) -> Walk {
+  claim result.earlier.is_empty()
+  claim every i, tap in result.taps { result.positions[i] == tap.position }
+
   Walk { positions: taps.map(tap => Int(tap.position)), taps, earlier: [] }
 }
 
