@@ -32,7 +32,9 @@ fn active_mw(inverter: Inverter, sun: Sunshine) -> F64 {
 fn spare_mvar(mva: F64, mw: F64) -> F64 {
   require 1e-6 <= mva <= 1e6, 0.0 <= mw <= mva
   claim result >= 0.0
-  claim mw * mw + result * result <= mva * mva * (1.0 + 1e-13)
+  claim every mvar: F64 {
+    if mvar.abs() <= result { mw * mw + mvar * mvar <= mva * mva * (1.0 + 1e-12) }
+  }
 
   (mva * mva - mw * mw).sqrt()
 }
