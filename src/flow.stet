@@ -15,22 +15,103 @@ pub type Flow {
   pub readonly mismatches: List<Complex>,  // The power that enters each bus, less what leaves it.
 }
 
+// What the first `count` inverters put into a bus.
+spec fn power_in(circuit: Network, outputs: [Output], bus: Int, count: Int) -> Complex {
+  if count <= 0 { return complex.zero }
+  before = power_in(circuit, outputs, bus, count - 1)
+  output = outputs.get(count - 1) else return before
+  if circuit.inverter_buses.get(count - 1) != bus { return before }
+  before + Complex(output.mw, output.mvar)
+}
+
+// What's left of `power` at a bus, once the branches have drawn these currents.
+spec fn power_left(
+  circuit: Network,
+  currents: [(Complex, Complex)],
+  bus: Int,
+  voltage: Complex,
+  power: Complex,
+) -> Complex {
+  (at_from, at_to) = currents.last() else return power
+  before = power_left(circuit, currents[..currents.size - 1], bus, voltage, power)
+  branch = circuit.branches.get(currents.size - 1) else return before
+  left = if branch.from == bus { before - voltage * at_from.conjugate() } else { before }
+  if branch.to == bus { left - voltage * at_to.conjugate() } else { left }
+}
+
+spec fn Flow.surplus(self, circuit: Network, bus: Int) -> Complex {
+  made = power_in(circuit, @outputs, bus, @outputs.size)
+  power_left(circuit, @currents, bus, @voltages[bus], made)
+}
+
+// The surplus, less what the grid takes.
+spec fn Flow.imbalance(self, circuit: Network, bus: Int) -> Complex {
+  source = circuit.source
+  surplus = @surplus(circuit, bus)
+  if bus != source.bus { return surplus }
+  admittance = source.admittance else return surplus - @export
+  surplus - @voltages[bus] * (admittance * (@voltages[bus] - source.voltage)).conjugate()
+}
+
+// The currents and the export are those of this circuit, at the flow's own voltages and taps.
+spec fn Flow.belongs_to(self, circuit: Network) -> Bool {
+  @voltages.size == circuit.buses.size
+    and @currents.size == circuit.branches.size
+    and identical(@export, @surplus(circuit, circuit.source.bus))
+    and every i, branch in circuit.branches {
+      identical(
+        @currents[i],
+        branch.currents(branch.ratio_at(circuit.changers, @positions), @voltages),
+      )
+    }
+}
+
+// Power balances at every bus to 10 VA. The figure is the README's, and is written out here so that
+// the code's own tolerance can't loosen it.
+pub spec fn Flow.is_balanced(self, circuit: Network) -> Bool {
+  @belongs_to(circuit)
+    and every bus in 0..circuit.buses.size { @imbalance(circuit, bus).magnitude() <= 0.00001 }
+}
+
 pub fn Flow.new(
   circuit: Network,
   take positions: List<Int>,
   take voltages: List<Complex>,
   take outputs: List<Output>,
 ) -> Flow {
+  require voltages.size == circuit.buses.size
+  claim identical(result.voltages, old voltages) and result.belongs_to(circuit)
   claim result.positions == old positions and identical(result.outputs, old outputs)
   claim result.mismatches.size == circuit.buses.size
+  claim every bus in 0..circuit.buses.size {
+    identical(result.mismatches[bus], result.imbalance(circuit, bus))
+  }
 
   var mismatches = List.filled(circuit.buses.size, complex.zero)
   for i, output in outputs {
+    invariant every bus in 0..circuit.buses.size {
+      identical(mismatches[bus], power_in(circuit, outputs, bus, i))
+    }
+
     mismatches[circuit.inverter_buses[i]] += Complex(output.mw, output.mvar)
   }
 
   var currents = List<(Complex, Complex)>()
-  for branch in circuit.branches {
+  for i, branch in circuit.branches {
+    invariant currents.size == i
+    invariant every bus in 0..circuit.buses.size {
+      identical(
+        mismatches[bus],
+        power_left(
+          circuit,
+          currents,
+          bus,
+          voltages[bus],
+          power_in(circuit, outputs, bus, outputs.size),
+        ),
+      )
+    }
+
     (at_from, at_to) = branch.currents(branch.ratio_at(circuit.changers, positions), voltages)
     mismatches[branch.from] -= voltages[branch.from] * at_from.conjugate()
     mismatches[branch.to] -= voltages[branch.to] * at_to.conjugate()

@@ -24,7 +24,10 @@ const least_response = 0.1
 // It always starts from the same voltages, so the same taps always give the same answer. That's why
 // taps that come back to earlier positions are sure to go round again.
 pub fn solve(circuit: Network, positions: [Int], sun: Sunshine, request_mvar: F64) -> Flow? {
-  claim if result is some(solved) { solved.is_converged() and solved.positions == positions }
+  claim if result is some(solved) {
+    solved.is_balanced(circuit) and solved.positions == positions
+  }
+
   claim if result is some(solved) {
     dispatch.all_respect_limits(solved.outputs, circuit.inverters)
   }

@@ -20,7 +20,7 @@ const request_tolerance_mvar = 0.0005
 
 pub fn operate(circuit: Network, sun: Sunshine, request_kvar: Int) -> Outcome {
   claim if result is :offered(solved) {
-    solved.is_converged()
+    solved.is_balanced(circuit)
       and limits.is_in_bounds(circuit, solved)
       and (to_mvar(request_kvar) - solved.export.im).abs() <= 0.0005
   }
