@@ -22,3 +22,21 @@ test "with the main transformer out, only the grid's bus is left" {
   expect live_part(site).buses.size == 1
   expect live_part(site).equipment_names().is_empty()
 }
+
+test "a transformer that's switched off is left out, though both of its buses are live" {
+  var site = samples.meadow()
+  site.transformers.push(farm.Transformer {
+    ..site.transformers[0],
+    name: "standby",
+    connected: false,
+  })
+
+  expect live_part(site) == live_part(samples.meadow())
+  expect disconnected_names(site) == ["standby", "spare"]
+}
+
+test "a transformer feeds its high side too" {
+  var site = samples.meadow()
+  site.grid.bus = "north-lv"
+  expect disconnected_names(site) == ["spare"]
+}

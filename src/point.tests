@@ -83,3 +83,21 @@ test "a disconnected inverter changes nothing" (seed: u64, is_on_dead_bus: Bool)
   request_kvar = rng.below(20_000) - 10_000
   expect operate(Network(larger), 60.0, request_kvar) == operate(Network(site), 60.0, request_kvar)
 }
+
+test "a disconnected branch beside any other changes nothing" (seed: u64) {
+  var rng = random.new(seed)
+  site = samples.random_farm(edit rng)
+  larger = Farm {
+    ..site,
+    cables: site.cables.map(each => farm.Cable { ..each, name: "{each.name}b", connected: false })
+      + site.cables,
+    transformers: site.transformers.map(each => farm.Transformer {
+      ..each,
+      name: "{each.name}b",
+      connected: false,
+    }) + site.transformers,
+  }
+
+  request_kvar = rng.below(20_000) - 10_000
+  expect operate(Network(larger), 60.0, request_kvar) == operate(Network(site), 60.0, request_kvar)
+}

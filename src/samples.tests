@@ -61,6 +61,11 @@ pub fn random_farm(edit rng: random.Rng) -> Farm {
     site.cables.push(random_cable(edit rng, "tie", "mv{field_count}", "mv0"))
   }
 
+  if rng.below(3) == 0 {
+    standby = random_transformer(edit rng, "standby", "grid", "mv0", 25.0)
+    site.transformers.insert(0, farm.Transformer { ..standby, connected: false })
+  }
+
   site
 }
 
