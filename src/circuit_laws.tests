@@ -32,11 +32,11 @@ pub fn Answer.new(circuit: Network, solved: Flow) -> Answer {
   answer
 }
 
-fn nominal_kv(site: Farm, bus: Str) -> F64 {
+pub fn nominal_kv(site: Farm, bus: Str) -> F64 {
   (site.buses.first_where(each => each.name == bus) else panic("no such bus")).kv
 }
 
-fn phase_volts(kv: F64) -> F64 { 1000.0 * kv / 3.0.sqrt() }
+pub fn phase_volts(kv: F64) -> F64 { 1000.0 * kv / 3.0.sqrt() }
 
 // A bus that the answer leaves out is dead. If it isn't really, its branches' currents won't
 // balance.
@@ -75,12 +75,9 @@ pub fn Answer.winding_amps(self, site: Farm, unit: Transformer) -> (Complex, Com
   (((induced - low) / ohms + induced * half_core) / turns, (low - induced) / ohms + low * half_core)
 }
 
-// Kirchhoff's current law at every bus, to a milliampere, and Ohm's law in the grid, to 10 mV.
-pub fn Answer.is_lawful(self, site: Farm) -> Bool {
-  to_grid = @amps_for(site, site.grid.bus, @export)
+// The current that leaves each bus through its cables and transformers.
+pub fn Answer.amps_leaving(self, site: Farm) -> Map<Text, Complex> {
   var leaving = Map<Text, Complex>()
-  leaving[site.grid.bus] = to_grid
-
   for cable in site.cables {
     (at_from, at_to) = @cable_amps(site, cable)
     leaving.get_or_insert(cable.from, complex.zero) += at_from
@@ -92,6 +89,15 @@ pub fn Answer.is_lawful(self, site: Farm) -> Bool {
     leaving.get_or_insert(unit.high, complex.zero) += at_high
     leaving.get_or_insert(unit.low, complex.zero) += at_low
   }
+
+  leaving
+}
+
+// Kirchhoff's current law at every bus, to a milliampere, and Ohm's law in the grid, to 10 mV.
+pub fn Answer.is_lawful(self, site: Farm) -> Bool {
+  to_grid = @amps_for(site, site.grid.bus, @export)
+  var leaving = @amps_leaving(site)
+  leaving.get_or_insert(site.grid.bus, complex.zero) += to_grid
 
   for inverter in site.inverters {
     if not inverter.connected or not @voltages_pu.has(inverter.bus) { continue }
@@ -105,7 +111,7 @@ pub fn Answer.is_lawful(self, site: Farm) -> Bool {
     and (source_volts - listed_volts).magnitude() < 0.01
 }
 
-fn grid_ohms(site: Farm) -> Complex {
+pub fn grid_ohms(site: Farm) -> Complex {
   mva = site.grid.short_circuit_mva else return complex.zero
   direction = Complex(1.0, site.grid.x_over_r)
   direction / direction.magnitude() * nominal_kv(site, site.grid.bus).powi(2) / mva

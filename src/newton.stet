@@ -34,7 +34,7 @@ pub fn solve(circuit: Network, positions: [Int], sun: Sunshine, request_mvar: F6
 
   least_mvar = -dispatch.total_headroom(circuit.inverters, sun, :absorb)
   most_mvar = dispatch.total_headroom(circuit.inverters, sun, :supply)
-  var voltages = List.filled(circuit.buses.size, circuit.source.voltage)
+  var voltages = try unloaded_voltages(circuit, positions)
   var total_mvar = 0.0, has_stopped = false
 
   for _ in 0..max_iterations {
@@ -58,6 +58,31 @@ pub fn solve(circuit: Network, positions: [Int], sun: Sunshine, request_mvar: F6
   }
 
   none
+}
+
+// The voltages that the turns ratios alone would give, with the grid's bus at its source's voltage.
+// Starting every bus at one voltage would drive a large current through a tap that's far from 0,
+// and on a weak grid the method doesn't recover from that.
+fn unloaded_voltages(circuit: Network, positions: [Int]) -> List<Complex>? {
+  source = circuit.source
+  var admittances = sparse.Matrix(circuit.pattern)
+  var currents = List.filled(circuit.buses.size, complex.zero)  // With every bus at 1 per unit.
+  for branch in circuit.branches {
+    ratio = branch.ratio_at(circuit.changers, positions)
+    mutual = -branch.series / ratio
+    for (row, column, admittance) in [
+      (branch.from, branch.from, -mutual / ratio),
+      (branch.from, branch.to, mutual),
+      (branch.to, branch.from, mutual),
+      (branch.to, branch.to, branch.series),
+    ] {
+      admittances.add(row, column, Block { direct: admittance, mirrored: complex.zero })
+      currents[row] += admittance
+    }
+  }
+
+  drops = (try admittances.factor(pinned: source.bus)).solve(currents)
+  drops.map(drop => source.voltage * (complex.one - drop))
 }
 
 // The solution of the linearized equations, in parts, since the inverters may not have it all.

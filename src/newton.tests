@@ -1,6 +1,7 @@
 import random
 import ./circuit_laws { Answer }
 import ./farm { Farm }
+import ./plain_solver
 import ./samples
 
 fn solved(site: Farm, sun: Sunshine, request_mvar: F64) -> Flow {
@@ -92,4 +93,52 @@ test "any farm's currents are those of the circuit laws" (seed: u64) {
     (from_amps, to_amps) = result.branch_amps(circuit, i)
     expect from_amps.is_near(at_from.magnitude(), 1e-6) and to_amps.is_near(at_to.magnitude(), 1e-6)
   }
+}
+
+// The plain solver's answer when the inverters make `total_mvar` between them.
+fn plain_answer(site: Farm, sun: Sunshine, total_mvar: F64) -> Answer? {
+  circuit = Network(site)
+  var outputs = Map<Text, Complex>()
+  for i, output in dispatch.share(circuit.inverters, sun, total_mvar) {
+    outputs[circuit.inverters[i].name] = Complex(output.mw, output.mvar)
+  }
+
+  plain_solver.solve(site, circuit.buses.map(bus => "{bus.name}"), outputs)
+}
+
+// The plant controller can hold a point only if the grid's Mvar follow the inverters'. At the edge
+// of collapse they hardly do, and beyond it they go the other way.
+fn is_controllable(site: Farm, sun: Sunshine, answer: Answer) -> Bool {
+  made_mvar = answer.outputs.values().sum(power => power.im)
+  eased = plain_answer(site, sun, 0.999 * made_mvar) else return false
+  made_mvar == 0.0 or (answer.export.im - eased.export.im) / (0.001 * made_mvar) >= 0.1
+}
+
+test "on a weak grid with taps far from 0, a stable solution is always found" (seed: u64) {
+  var rng = random.new(seed)
+  site = samples.weak_farm(edit rng)
+  sun = F64(25 * rng.below(5))
+  total_mvar = site.inverters.sum(each => F64(each.mva)) * samples.between(edit rng, -0.5, 0.7)
+  expected = plain_answer(site, sun, total_mvar) else return
+  expect expected.is_lawful(site)
+  if not is_controllable(site, sun, expected) { return }
+
+  found = Answer(Network(site), solved(site, sun, expected.export.im))
+  for bus, voltage in expected.voltages_pu {
+    expect found.voltages_pu.get(bus) is some(own) and (own - voltage).magnitude() < 1e-6
+  }
+}
+
+test "a tap at any position leaves a weak grid's own voltage as it was" {
+  // The grid takes S = 4 + 0j through Z = 0.05j, so |V|^4 - |V|^2 + 0.04 = 0.
+  var site = samples.one_transformer(12.0)
+  site.grid = farm.Grid { bus: "grid", short_circuit_mva: 20.0, x_over_r: 1e6 }
+  site.transformers[0].tap = farm.Tap {
+    lowest: -16,
+    highest: 16,
+    step_percent: 1.25,
+    position: each(-16..17),
+  }
+
+  expect solved(site, 50.0, 0.0).voltage_pu(0).powi(2).is_near(0.5 + 0.21.sqrt(), 1e-5)
 }

@@ -27,6 +27,20 @@ pub fn one_cable(r_ohms: F64, x_ohms: F64) -> Farm {
   }
 }
 
+// The same inverter behind a lossless transformer, in place of the cable.
+pub fn one_transformer(mva: F64) -> Farm {
+  unit = farm.Transformer {
+    name: "main",
+    high: "grid",
+    low: "field",
+    mva,
+    impedance_percent: 8.0,
+    load_loss_kw: 0.0,
+  }
+
+  Farm { ..one_cable(0.0, 1.0), cables: [], transformers: [unit] }
+}
+
 pub fn between(edit rng: random.Rng, low: F64, high: F64) -> F64 {
   low + (high - low) * rng.float()
 }
@@ -64,6 +78,25 @@ pub fn random_farm(edit rng: random.Rng) -> Farm {
   if rng.below(3) == 0 {
     standby = random_transformer(edit rng, "standby", "grid", "mv0", 25.0)
     site.transformers.insert(0, farm.Transformer { ..standby, connected: false })
+  }
+
+  site
+}
+
+// As above, on a grid of 1.5 to 5 times the inverters' MVA, with main taps up to 24% from nominal.
+// Those in parallel are sometimes far apart.
+pub fn weak_farm(edit rng: random.Rng) -> Farm {
+  var site = random_farm(edit rng)
+  site.grid.short_circuit_mva =
+    site.inverters.sum(each => F64(each.mva)) * between(edit rng, 1.5, 5.0)
+  site.grid.x_over_r = between(edit rng, 1.0, 20.0)
+
+  var position = rng.below(33) - 16
+  for edit unit in site.transformers {
+    if unit.high != "grid" { continue }
+    if rng.below(3) == 0 { position = rng.below(33) - 16 }
+    edit tap = unit.tap else panic("they all have taps")
+    tap = farm.Tap { ..tap, lowest: -16, highest: 16, step_percent: 1.5, position }
   }
 
   site
