@@ -32,10 +32,14 @@ type Pivot { node: Int, links: List<Link>, updates: List<Int> }
 
 // Where a graph's matrix has blocks, and the order to eliminate them in. It's worked out once, and
 // serves every matrix on that graph. The diagonal block of node n is in slot n.
-pub type Pattern { slots: Map<(Int, Int), Int>, pivots: List<Pivot> }
+pub type Pattern {
+  slots: Map<(Int, Int), Int>,
+  pivots: List<Pivot>,
+  turns: List<Int>,  // For each node, its index in `pivots`.
+}
 
 pub fn Pattern.new(node_count: Size, edges: [(Int, Int)]) -> Pattern {
-  var pattern = Pattern { slots: Map(), pivots: [] }
+  var pattern = Pattern { slots: Map(), pivots: [], turns: List.filled(node_count, 0) }
   for node in 0..node_count { _ = pattern.reserve(node, node) }
 
   for (node, neighbors) in elimination_order(node_count, edges) {
@@ -47,6 +51,7 @@ pub fn Pattern.new(node_count: Size, edges: [(Int, Int)]) -> Pattern {
       for other in neighbors { pivot.updates.push(pattern.reserve(neighbor, other)) }
     }
 
+    pattern.turns[node] = pattern.pivots.size
     pattern.pivots.push(pivot)
   }
 
@@ -56,6 +61,16 @@ pub fn Pattern.new(node_count: Size, edges: [(Int, Int)]) -> Pattern {
 fn Pattern.reserve(edit self, row: Int, column: Int) -> Int {
   next = @slots.size
   @slots.get_or_insert((row, column), next)
+}
+
+// An edge is among the few links of the end that's eliminated first, which is quicker than the Map.
+fn Pattern.edge_slot(self, row: Int, column: Int) -> Int {
+  for link in @pivots[min(@turns[row], @turns[column])].links {
+    if link.neighbor == column { return link.in_row }
+    if link.neighbor == row { return link.in_column }
+  }
+
+  panic("the pattern has no such edge")
 }
 
 // Lists each node with the neighbors that it has left when its turn comes. The node with the fewest
@@ -96,12 +111,7 @@ pub fn Matrix.new(pattern: Pattern) -> Matrix {
 }
 
 pub fn Matrix.add(edit self, row: Int, column: Int, block: Block) {
-  slot = if row == column {
-    row
-  } else {
-    @pattern.slots.get((row, column)) else panic("the pattern has no such edge")
-  }
-
+  slot = if row == column { row } else { @pattern.edge_slot(row, column) }
   @blocks[slot] += block
 }
 
