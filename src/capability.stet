@@ -2,11 +2,13 @@
 //
 // It needn't be one interval. Just before a tap steps, a voltage may be out of bounds or the tap
 // may hunt, with good points on both sides. So the search starts from evenly spaced requests, and
-// bisects between any two neighbors that behave differently, until they're one kvar apart.
+// bisects between any two neighbors that behave differently, or whose trend comes close to a bound,
+// until they're one kvar apart.
 import ./dispatch { Sunshine }
 import ./limits { Limit }
 import ./network { Network }
 import ./point
+import ./trend { Reading }
 
 const samples_per_direction = 32
 
@@ -25,7 +27,13 @@ pub data Capability {
 }
 
 // What became of one request. `positions` has one entry for taps that settled, or a cycle.
-type Trial { kvar: Int, positions: List<List<Int>>, verdict: Verdict }
+type Trial {
+  kvar: Int,
+  positions: List<List<Int>>,
+  verdict: Verdict,
+  // If the taps settled. It's large, so it's dropped once the search has passed.
+  reading: Reading?,
+}
 
 type Verdict = offered(export_mw: F64, loss_mw: F64) | refused(List<Limit>)
 
@@ -76,6 +84,10 @@ fn Trial.new(circuit: Network, sun: Sunshine, kvar: Int) -> Trial {
     } else {
       :refused(outcome.limits(circuit))
     },
+    reading: match outcome {
+      :offered(solved) | :refused(solved, _) => Reading(circuit, solved)
+      :hunting(_) | :diverged => none
+    },
   }
 }
 
@@ -85,10 +97,36 @@ fn Trial.limits(self) -> [Limit] {
   if @verdict is :refused(found) { found } else { [] }
 }
 
-// Whether the requests between two trials can be taken to end as they did.
+fn halfway(circuit: Network, sun: Sunshine, low_kvar: Int, high_kvar: Int) -> Trial {
+  Trial(circuit, sun, low_kvar + (high_kvar - low_kvar) / 2)
+}
+
+fn Trial.touches(self, next: Trial) -> Bool { next.kvar == @kvar + 1 }
+
+// Whether two trials have the same taps, and were both offered or share a limit.
 fn Trial.is_like(self, other: Trial) -> Bool {
   if @positions != other.positions { return false }
   if @is_offered() { other.is_offered() } else { @limits().any(limit => other.limits().has(limit)) }
+}
+
+// What the trend from `outer` to `near` says of the way on to `far`, if it says anything.
+fn steadiness(outer: read Trial?, near: Trial, far: Trial) -> Bool? {
+  third = try outer
+  if third.positions != near.positions { return none }
+
+  first = try third.reading
+  second = try near.reading
+  if first.coincides_with(second) { none } else { trend.is_steady(first, second, try far.reading) }
+}
+
+// Whether the requests between two like trials can be taken to end as they did, given the next
+// trial on each side.
+fn is_uneventful(before: read Trial?, below: Trial, above: Trial, after: read Trial?) -> Bool {
+  low = below.reading else return true
+  if above.reading is some(high) and high.coincides_with(low) { return true }
+
+  opinions = [steadiness(before, below, above), steadiness(after, above, below)]
+  opinions.has(true) and not opinions.has(false)
 }
 
 fn first_requests(circuit: Network) -> List<Int> {
@@ -123,10 +161,18 @@ fn survey(circuit: Network, sun: Sunshine) -> List<Trial> {
     invariant every trial in done { is_faithful(trial, circuit, sun) }
 
     below = done[done.size - 1]
-    if above.kvar == below.kvar + 1 or below.is_like(above) {
+
+    // A trend needs a like trial on each side, so the search keeps one step ahead.
+    if pending.last() is some(after) and not above.touches(after) and not above.is_like(after) {
+      pending.push(halfway(circuit, sun, above.kvar, after.kvar))
+      pending.push(above)
+    } else if below.touches(above)
+        or (below.is_like(above)
+          and is_uneventful(done.get(done.size - 2), below, above, pending.last())) {
+      if done.size >= 2 { done[done.size - 2].reading = none }
       done.push(above)
     } else {
-      middle = Trial(circuit, sun, below.kvar + (above.kvar - below.kvar) / 2)
+      middle = halfway(circuit, sun, below.kvar, above.kvar)
       pending.push(above)
       pending.push(middle)
     }

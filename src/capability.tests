@@ -1,5 +1,7 @@
 import random
 import ./farm { Farm }
+import ./flow { Flow }
+import ./live
 import ./samples
 
 fn ranges(site: Farm, sun: Sunshine) -> List<(Int, Int)> {
@@ -96,4 +98,128 @@ test "on any farm, the map agrees with solving single requests" (seed: u64) {
     kvar = rng.below(24_000) - 12_000
     expect found.covers(kvar) == (point.operate(circuit, sun, kvar) is :offered(_))
   }
+}
+
+fn disagreements(site: Farm, sun: Sunshine, requests: [Int]) -> List<Int> {
+  circuit = Network(site)
+  found = Capability(circuit, sun)
+  requests.filter(kvar => found.covers(kvar) != (point.operate(circuit, sun, kvar) is :offered(_)))
+}
+
+fn every_kvar(low: Int, high: Int) -> List<Int> { List.filled_by(high - low + 1, i => low + i) }
+
+test "a nearly full transformer leaves a narrow range, with the same limit on both sides" {
+  var site = samples.one_transformer(each(8.00401, 8.0042))
+  site.transformers[0].magnetizing_kvar = 100.0
+
+  [band] = Capability(Network(site), 100.0).bands else panic("expected one band")
+  expect band.high.kvar - band.low.kvar < 200
+  expect band.low.limits == [:current("main")] and band.high.limits == [:current("main")]
+  expect disagreements(site, 100.0, every_kvar(-1000, 1000)) == []
+}
+
+test "a narrow range is found when the inverters run out on both sides of it" {
+  // The inverter has 40 kvar to spare, and the cable's ends are least loaded when they share its
+  // 63 kvar of charging.
+  var site = samples.one_cable(0.0, 0.001)
+  site.inverters[0].mva = 8.0001
+  site.cables[0] = farm.Cable { ..site.cables[0], c_nf_per_km: 2000.0, max_amps: 461.8845 }
+  expect ranges(site, 100.0).size == 1
+  expect disagreements(site, 100.0, every_kvar(-500, 500)) == []
+}
+
+test "a narrow gap shows where an inverter's current peaks, as it reaches its rating" {
+  // Once it's held, its neighbor goes on raising the voltage, so its current falls again.
+  var site = samples.one_cable(0.0, 0.5)
+  site.inverters[0] = farm.Inverter {
+    ..site.inverters[0],
+    mva: 5.0,
+    peak_mw: 4.0,
+    max_amps: 280.3,
+    max_absorb_mvar: 1.0,
+  }
+
+  site.inverters.push(farm.Inverter { name: "neighbor", bus: "field", mva: 5.0, peak_mw: 0.0 })
+  expect ranges(site, 100.0).size == 2
+  expect disagreements(site, 100.0, every_kvar(5000, 7000)) == []
+}
+
+// A voltage or a current whose bound can be moved without changing the flow.
+type Gauge = voltage(bus: Int) | cable(branch: Int) | inverter(Int)
+
+fn Gauge.value(self, circuit: Network, solved: Flow) -> F64 {
+  match self {
+    :voltage(i) => solved.voltage_pu(i)
+    :cable(i) => max(solved.branch_amps(circuit, i).0, solved.branch_amps(circuit, i).1)
+    :inverter(i) => solved.inverter_amps(circuit, i)
+  }
+}
+
+// All of `site` is live, so its order is its network's.
+fn Gauge.bounded(self, take site: Farm, most: F64) -> Farm {
+  match self {
+    :voltage(i) => site.buses[i].max_pu = most
+    :cable(i) => site.cables[i - site.transformers.size].max_amps = most
+    :inverter(i) => site.inverters[i].max_amps = most
+  }
+
+  site
+}
+
+fn gauges(site: Farm) -> List<Gauge> {
+  List.filled_by(site.buses.size, i => Gauge.voltage(i))
+    + List.filled_by(site.cables.size, i => Gauge.cable(site.transformers.size + i))
+    + List.filled_by(site.inverters.size, i => Gauge.inverter(i))
+}
+
+fn without_bounds(take site: Farm) -> Farm {
+  for edit bus in site.buses { bus = farm.Bus { ..bus, min_pu: 0.01, max_pu: 2.0 } }
+  for edit cable in site.cables { cable.max_amps = 1e6 }
+  for edit inverter in site.inverters { inverter.max_amps = none }
+  site
+}
+
+// A farm with a bound that only just offers `kvar` or only just refuses it, unlike those around it.
+data Trap { site: Farm, kvar: Int }
+
+// Sets one at each peak and trough of each voltage and current, but for those at a lasting tap
+// step.
+fn traps(listed: Farm, sun: Sunshine) -> List<Trap> {
+  site = without_bounds(live.live_part(listed))
+  circuit = Network(site)
+  var scan = List<(Int, Flow)>(), found = List<Trap>()
+  for kvar in -12_000..12_000 by 41 {
+    if point.operate(circuit, sun, kvar) is :offered(solved) { scan.push((kvar, solved)) }
+  }
+
+  for gauge in gauges(site) {
+    values = scan.map(((_, solved)) => gauge.value(circuit, solved))
+    for i in 1..values.size - 1 {
+      if scan[i - 1].1.positions != scan[i + 1].1.positions { continue }
+      (under, over) = (values[i] - 1e-6, values[i] + 1e-6)
+      if max(values[i - 1], values[i + 1]) < under {
+        found.push(Trap { site: gauge.bounded(site, under), kvar: scan[i].0 })
+      } else if min(values[i - 1], values[i + 1]) > over {
+        found.push(Trap { site: gauge.bounded(site, over), kvar: scan[i].0 })
+      }
+    }
+  }
+
+  found
+}
+
+fn expect_traps_found(seed: u64) {
+  var rng = random.new(seed)
+  site = samples.random_farm(edit rng)
+  sun = F64(25 * rng.below(5))
+  for trap in traps(site, sun) { expect disagreements(trap.site, sun, [trap.kvar]) == [] }
+}
+
+test "on any farm, a bound that grazes a peak or a trough shows on the map" (seed: u64) {
+  set_time_limit(120s)
+  expect_traps_found(seed)
+}
+
+test "so does one where a peak and a trough are close together, as inverters are held in turn" {
+  expect_traps_found(each(57, 86, 242, 698, 92117786027948))
 }

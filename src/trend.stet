@@ -1,0 +1,60 @@
+// Whether a voltage or a current could cross its bound and come back between two requests. A
+// current dips where its Mvar change sign, and peaks where an inverter is first held.
+//
+// A curve that bends only one way lies between its chord and the extension of the chord beside it.
+// So a third reading, with the same taps, bounds the curve without solving anything more.
+import ./flow { Flow }
+import ./network { Network }
+
+// Flows that deliver the same to half a kvar are one point, as when the inverters have all run out.
+const resolution_mvar = 0.0005
+
+// A curve has a corner wherever an inverter is first held, and with corners it may bend both ways.
+// There it has to stay clear of its bound by this many times as far as it moves.
+const corner_clearance = 16.0
+
+pub type Reading {
+  delivered_mvar: F64,
+  held: Int,  // The inverters that are held supplying, less those that are held absorbing.
+  excesses: List<F64>,  // Each voltage and current, less its bound. Above 0, it's broken.
+}
+
+pub fn Reading.new(circuit: Network, solved: Flow) -> Reading {
+  var excesses = List<F64>()
+  for i, bus in circuit.buses {
+    excesses.extend([solved.voltage_pu(i) - bus.max_pu, bus.min_pu - solved.voltage_pu(i)])
+  }
+
+  for i, branch in circuit.branches {
+    (from_amps, to_amps) = solved.branch_amps(circuit, i)
+    excesses.extend([from_amps - branch.max_from_amps, to_amps - branch.max_to_amps])
+  }
+
+  for i, inverter in circuit.inverters {
+    if inverter.max_amps is some(most) { excesses.push(solved.inverter_amps(circuit, i) - most) }
+  }
+
+  held = solved.outputs.count(output => output.hold is not none and output.mvar > 0.0)
+    - solved.outputs.count(output => output.hold is not none and output.mvar < 0.0)
+  Reading { delivered_mvar: solved.export.im, held, excesses }
+}
+
+pub fn Reading.coincides_with(self, other: Reading) -> Bool {
+  (@delivered_mvar - other.delivered_mvar).abs() < resolution_mvar
+}
+
+// Whether one bound is broken all the way from `near` to `far`, or else none is broken anywhere.
+// `outer` is on the other side of `near`.
+pub fn is_steady(outer: Reading, near: Reading, far: Reading) -> Bool {
+  reach = (far.delivered_mvar - near.delivered_mvar) / (near.delivered_mvar - outer.delivered_mvar)
+  clearance = if outer.held == far.held { 0.0 } else { corner_clearance }
+  var are_all_kept = true
+  for i, excess in near.excesses {
+    (seen, extended) = (far.excesses[i] - excess, (excess - outer.excesses[i]) * reach)
+    doubt = clearance * max(seen.abs(), extended.abs())
+    if excess + min(0.0, min(seen, extended)) - doubt > 0.0 { return true }
+    if excess + max(0.0, max(seen, extended)) + doubt > 0.0 { are_all_kept = false }
+  }
+
+  are_all_kept
+}
