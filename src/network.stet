@@ -1,5 +1,6 @@
 // A farm's live part as a circuit. Voltages are per unit of each bus's nominal voltage, and the
 // base power is 1 MVA, so a power per unit is also a power in MW and Mvar.
+import graph
 import math
 import ./complex { Complex }
 import ./farm { Bus, Cable, Farm, Grid, Invalid, Inverter, Name, Tap, Transformer }
@@ -32,6 +33,7 @@ pub type Network {
   pub readonly source: Source,
   pub readonly buses: List<Bus>,
   pub readonly branches: List<Branch>,
+  pub readonly outward: List<Int>,  // The indexes of the branches, nearest to the grid first.
   pub readonly changers: List<Changer>,
   pub readonly inverters: List<Inverter>,
   pub readonly inverter_buses: List<Int>,
@@ -65,6 +67,7 @@ pub fn Network.new(listed: Farm) -> Network {
 
   Network {
     source: grid_source(grid, index_of(indexes, grid.bus)),
+    outward: outward_order(buses.size, branches, index_of(indexes, grid.bus)),
     inverter_buses: inverters.map(inverter => index_of(indexes, inverter.bus)),
     pattern: sparse.Pattern(buses.size, branches.map(branch => (branch.from, branch.to))),
     disconnected: live.disconnected_names(listed),
@@ -77,6 +80,19 @@ pub fn Network.new(listed: Farm) -> Network {
 
 fn index_of(indexes: Map<Name, Int>, bus: Name) -> Int {
   indexes.get(bus) else panic("live equipment is on a live bus")
+}
+
+fn outward_order(bus_count: Size, branches: [Branch], grid_bus: Int) -> List<Int> {
+  var neighbors = List.filled(bus_count, List<Int>()), ranks = List.filled(bus_count, 0)
+  for branch in branches {
+    neighbors[branch.from].push(branch.to)
+    neighbors[branch.to].push(branch.from)
+  }
+
+  for rank, bus in graph.reachable([grid_bus], bus => neighbors[bus]).keys() { ranks[bus] = rank }
+  List
+    .filled_by(branches.size, i => Int(i))
+    .sorted_by(i => min(ranks[branches[i].from], ranks[branches[i].to]))
 }
 
 fn grid_source(grid: Grid, bus: Int) -> Source {

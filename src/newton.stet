@@ -64,6 +64,29 @@ pub fn solve(circuit: Network, positions: [Int], sun: Sunshine, request_mvar: F6
 // Starting every bus at one voltage would drive a large current through a tap that's far from 0,
 // and on a weak grid the method doesn't recover from that.
 fn unloaded_voltages(circuit: Network, positions: [Int]) -> List<Complex>? {
+  multiplied_outward(circuit, positions) else with_circulating_current(circuit, positions)
+}
+
+// This is much the quicker way. It returns none if the ratios around a loop disagree.
+fn multiplied_outward(circuit: Network, positions: [Int]) -> List<Complex>? {
+  var levels = List.filled(circuit.buses.size, 0.0)
+  levels[circuit.source.bus] = 1.0
+  for i in circuit.outward {
+    branch = circuit.branches[i]
+    ratio = branch.ratio_at(circuit.changers, positions)
+    if levels[branch.to] == 0.0 {
+      levels[branch.to] = levels[branch.from] / ratio
+    } else if levels[branch.from] == 0.0 {
+      levels[branch.from] = levels[branch.to] * ratio
+    } else if not levels[branch.from].is_near(levels[branch.to] * ratio, 1e-14) {
+      return none
+    }
+  }
+
+  levels.map(level => circuit.source.voltage * level)
+}
+
+fn with_circulating_current(circuit: Network, positions: [Int]) -> List<Complex>? {
   source = circuit.source
   var admittances = sparse.Matrix(circuit.pattern)
   var currents = List.filled(circuit.buses.size, complex.zero)  // With every bus at 1 per unit.

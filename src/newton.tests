@@ -116,6 +116,10 @@ fn is_controllable(site: Farm, sun: Sunshine, answer: Answer) -> Bool {
 
 test "on a weak grid with taps far from 0, a stable solution is always found" (seed: u64) {
   var rng = random.new(seed)
+  for _ in 0..10 { expect_stable_solution_found(edit rng) }
+}
+
+fn expect_stable_solution_found(edit rng: random.Rng) {
   site = samples.weak_farm(edit rng)
   sun = F64(25 * rng.below(5))
   total_mvar = site.inverters.sum(each => F64(each.mva)) * samples.between(edit rng, -0.5, 0.7)
@@ -141,4 +145,18 @@ test "a tap at any position leaves a weak grid's own voltage as it was" {
   }
 
   expect solved(site, 50.0, 0.0).voltage_pu(0).powi(2).is_near(0.5 + 0.21.sqrt(), 1e-5)
+}
+
+test "the two ways to find the unloaded voltages agree, wherever the grid is" (seed: u64) {
+  var rng = random.new(seed), site = samples.weak_farm(edit rng)
+  site.grid.bus = site.buses[rng.below(site.buses.size)].name
+  circuit = Network(site)
+  positions: List<Int> = circuit.changers.map(changer => Int(changer.tap.position))
+  general = with_circulating_current(circuit, positions) else panic("every bus has a path")
+
+  if multiplied_outward(circuit, positions) is some(quick) {
+    for bus, voltage in quick { expect (voltage - general[bus]).magnitude() < 1e-9 }
+  } else {
+    expect site.transformers.any(unit => unit.name == "main1")
+  }
 }
