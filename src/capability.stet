@@ -51,9 +51,27 @@ spec fn is_refused(circuit: Network, sun: Sunshine, kvar: Int, by_limits: [Limit
     and point.operate(circuit, sun, kvar).limits(circuit) == by_limits
 }
 
+spec fn is_shown(bands: [Band], kvar: Int) -> Bool {
+  any band in bands { band.low.kvar <= kvar <= band.high.kvar }
+}
+
+// They're just over a 32nd of the inverters' kVA apart. The figures are written out, so that the
+// search's own constant can't thin them.
+spec fn promised_requests(circuit: Network) -> [Int] {
+  spacing = 1 + ((total_kva(circuit) / 32.0).floor().to_int() else 0)
+  range_list(0, 65).map(i => (i - 32) * spacing)
+}
+
 pub fn Capability.new(circuit: Network, sun: Sunshine) -> Capability {
   claim every band in result.bands {
     is_exact(band.low, -1, circuit, sun) and is_exact(band.high, 1, circuit, sun)
+  }
+
+  // The map is right about 65 evenly spaced requests.
+  claim every kvar: Int {
+    if promised_requests(circuit).has(kvar) {
+      is_shown(result.bands, kvar) == is_offered(circuit, sun, kvar)
+    }
   }
 
   trials = survey(circuit, sun)
@@ -129,10 +147,16 @@ fn is_uneventful(before: read Trial?, below: Trial, above: Trial, after: read Tr
   opinions.has(true) and not opinions.has(false)
 }
 
+fn total_kva(circuit: Network) -> F64 {
+  1000.0 * circuit.inverters.sum(inverter => F64(inverter.mva))
+}
+
 fn first_requests(circuit: Network) -> List<Int> {
-  total_kva = 1000.0 * circuit.inverters.sum(inverter => F64(inverter.mva))
+  claim result == promised_requests(circuit)
+
   spacing = 1
-    + ((total_kva / F64(samples_per_direction)).floor().to_int() else panic("ratings are bounded"))
+    + ((total_kva(circuit) / F64(samples_per_direction)).floor().to_int()
+      else panic("ratings are bounded"))
   List.filled_by(2 * samples_per_direction + 1, i => (i - samples_per_direction) * spacing)
 }
 
@@ -143,14 +167,27 @@ spec fn has_sharp_edges(trials: [Trial]) -> Bool {
   }
 }
 
-// Returns trials in rising order.
+spec fn is_rising(trials: [Trial]) -> Bool {
+  every j in 0..trials.size {
+    every i in 0..j { trials[i].kvar < trials[j].kvar }
+  }
+}
+
+spec fn has_tried(trials: [Trial], kvar: Int) -> Bool {
+  any trial in trials { trial.kvar == kvar }
+}
+
 fn survey(circuit: Network, sun: Sunshine) -> List<Trial> {
   claim every trial in result { is_faithful(trial, circuit, sun) }
   claim has_sharp_edges(result)
+  claim is_rising(result)
+  claim every kvar in promised_requests(circuit) { has_tried(result, kvar) }
 
   var done: List<Trial> = [Trial(circuit, sun, -unreachable_kvar)]
   var pending: List<Trial> = [Trial(circuit, sun, unreachable_kvar)]
-  for kvar in reverse first_requests(circuit) {
+  requests = first_requests(circuit)
+  for i, kvar in reverse requests {
+    invariant every later in i..requests.size { has_tried(pending, requests[later]) }
     invariant every trial in pending { is_faithful(trial, circuit, sun) }
 
     pending.push(Trial(circuit, sun, kvar))
@@ -159,6 +196,9 @@ fn survey(circuit: Network, sun: Sunshine) -> List<Trial> {
   while pending.pop() is some(above) {
     invariant every trial in pending { is_faithful(trial, circuit, sun) }
     invariant every trial in done { is_faithful(trial, circuit, sun) }
+    invariant has_sharp_edges(done)
+    invariant is_rising(done)
+    invariant every kvar in requests { has_tried(done, kvar) or has_tried(pending, kvar) }
 
     below = done[done.size - 1]
 
@@ -169,8 +209,7 @@ fn survey(circuit: Network, sun: Sunshine) -> List<Trial> {
     } else if below.touches(above)
         or (below.is_like(above)
           and is_uneventful(done.get(done.size - 2), below, above, pending.last())) {
-      if done.size >= 2 { done[done.size - 2].reading = none }
-      done.push(above)
+      record(edit done, above)
     } else {
       middle = halfway(circuit, sun, below.kvar, above.kvar)
       pending.push(above)
@@ -181,8 +220,25 @@ fn survey(circuit: Network, sun: Sunshine) -> List<Trial> {
   done
 }
 
+// Adds a trial, and drops the reading that no trend will need again.
+fn record(edit done: List<Trial>, take trial: Trial) {
+  require done.last() is some(last) and last.kvar < trial.kvar
+  claim done.size == (old done).size + 1 and identical(done[done.size - 1], old trial)
+  claim every i, before in old done {
+    done[i].kvar == before.kvar and identical(done[i].verdict, before.verdict)
+  }
+
+  if done.size >= 2 { done[done.size - 2].reading = none }
+  done.push(trial)
+}
+
 // Each run of trials that were offered is a band.
 fn bands_of(trials: [Trial]) -> List<Band> {
+  require trials.last() is some(beyond) and not beyond.is_offered()
+  claim if is_rising(trials) {
+    every trial in trials { is_shown(result, trial.kvar) == trial.is_offered() }
+  }
+
   offered_runs(trials).map(((first, last)) => Band {
     low: edge(trials[first], trials[first - 1]),
     high: edge(trials[last], trials[last + 1]),
@@ -199,10 +255,22 @@ spec fn is_run(trials: [Trial], first: Int, last: Int) -> Bool {
 // The first and last index of each run.
 fn offered_runs(trials: [Trial]) -> List<(Int, Int)> {
   claim every run in result { is_run(trials, run.0, run.1) }
+  claim if trials.last() is some(beyond) and not beyond.is_offered() {
+    every i, trial in trials {
+      if trial.is_offered() {
+        any run in result { run.0 <= i <= run.1 }
+      }
+    }
+  }
 
   var runs = List<(Int, Int)>(), first = 0
   for i, trial in trials {
     invariant 0 <= first <= i and (first == 0 or not trials[first - 1].is_offered())
+    invariant every k in 0..first {
+      if trials[k].is_offered() {
+        any run in runs { run.0 <= k <= run.1 }
+      }
+    }
 
     if trial.is_offered() { continue }
     if first < i { runs.push((first, i - 1)) }

@@ -223,3 +223,8 @@ test "on any farm, a bound that grazes a peak or a trough shows on the map" (see
 test "so does one where a peak and a trough are close together, as inverters are held in turn" {
   expect_traps_found(each(57, 86, 242, 698, 92117786027948))
 }
+
+test "the search leaves no more than a 32nd of the inverters' rating untried" {
+  tried = survey(Network(samples.one_cable(1e-5, 1e-5)), 0.0).map(trial => trial.kvar)
+  for kvar in -10_000..=10_000 { expect tried.any(each => kvar <= each < kvar + 313) }
+}
