@@ -116,3 +116,37 @@ pub fn grid_ohms(site: Farm) -> Complex {
   direction = Complex(1.0, site.grid.x_over_r)
   direction / direction.magnitude() * nominal_kv(site, site.grid.bus).powi(2) / mva
 }
+
+// The bounds that the answer breaks, in the words of a report, sorted.
+pub fn Answer.broken_bounds(self, site: Farm) -> List<Text> {
+  var broken = List<Text>()
+  for bus in site.buses {
+    voltage = @voltages_pu.get(bus.name) else continue
+    if voltage.magnitude() > bus.max_pu { broken.push("high voltage at {bus.name}") }
+    if voltage.magnitude() < bus.min_pu { broken.push("low voltage at {bus.name}") }
+  }
+
+  for cable in site.cables {
+    (at_from, at_to) = @cable_amps(site, cable)
+    if max(at_from.magnitude(), at_to.magnitude()) > cable.max_amps {
+      broken.push("current in {cable.name}")
+    }
+  }
+
+  for unit in site.transformers {
+    (at_high, at_low) = @winding_amps(site, unit)
+    high_va = 3.0 * at_high.magnitude() * phase_volts(unit.high_kv else nominal_kv(site, unit.high))
+    low_va = 3.0 * at_low.magnitude() * phase_volts(unit.low_kv else nominal_kv(site, unit.low))
+    if max(high_va, low_va) > unit.mva * 1e6 { broken.push("current in {unit.name}") }
+  }
+
+  for inverter in site.inverters {
+    power = @outputs.get(inverter.name) else continue
+    most = inverter.max_amps else continue
+    if @amps_for(site, inverter.bus, power).magnitude() > most {
+      broken.push("current in {inverter.name}")
+    }
+  }
+
+  broken.sorted()
+}

@@ -50,24 +50,65 @@ spec fn is_inverter_in_bounds(circuit: Network, solved: Flow, i: Int) -> Bool {
   solved.inverter_amps(circuit, i) <= most
 }
 
+// The limit names a voltage or a current that's really out of bounds, and on that side.
+pub spec fn is_broken(limit: Limit, circuit: Network, solved: Flow) -> Bool {
+  blames_bus(limit, circuit, solved, circuit.buses.size)
+    or blames_branch(limit, circuit, solved, circuit.branches.size)
+    or blames_inverter(limit, circuit, solved, circuit.inverters.size)
+}
+
+// Each of these looks at the first `count` of its kind.
+spec fn blames_bus(limit: Limit, circuit: Network, solved: Flow, count: Int) -> Bool {
+  any i, bus in circuit.buses {
+    i < count
+      and ((limit == :high_voltage(bus.name) and not (solved.voltage_pu(i) <= bus.max_pu))
+        or (limit == :low_voltage(bus.name) and not (solved.voltage_pu(i) >= bus.min_pu)))
+  }
+}
+
+spec fn blames_branch(limit: Limit, circuit: Network, solved: Flow, count: Int) -> Bool {
+  any i, branch in circuit.branches {
+    i < count and limit == :current(branch.name) and not is_branch_in_bounds(circuit, solved, i)
+  }
+}
+
+spec fn blames_inverter(limit: Limit, circuit: Network, solved: Flow, count: Int) -> Bool {
+  any i, inverter in circuit.inverters {
+    i < count and limit == :current(inverter.name) and not is_inverter_in_bounds(circuit, solved, i)
+  }
+}
+
 // Every voltage and current that's out of bounds. Each test is written so that a NaN fails it.
 pub fn breaches(circuit: Network, solved: Flow) -> List<Limit> {
   claim result.is_empty() == is_in_bounds(circuit, solved)
+  claim every limit: Limit { result.has(limit) == is_broken(limit, circuit, solved) }
 
   var found = List<Limit>()
   for i, bus in circuit.buses {
+    invariant every limit: Limit { found.has(limit) == blames_bus(limit, circuit, solved, i) }
+
     if not (solved.voltage_pu(i) <= bus.max_pu) { found.push(:high_voltage(bus.name)) }
     if not (solved.voltage_pu(i) >= bus.min_pu) { found.push(:low_voltage(bus.name)) }
   }
 
+  spec by_buses = found
   for i, branch in circuit.branches {
+    invariant every limit: Limit {
+      found.has(limit) == (by_buses.has(limit) or blames_branch(limit, circuit, solved, i))
+    }
+
     (from_amps, to_amps) = solved.branch_amps(circuit, i)
     if not (from_amps <= branch.max_from_amps and to_amps <= branch.max_to_amps) {
       found.push(:current(branch.name))
     }
   }
 
+  spec by_network = found
   for i, inverter in circuit.inverters {
+    invariant every limit: Limit {
+      found.has(limit) == (by_network.has(limit) or blames_inverter(limit, circuit, solved, i))
+    }
+
     if inverter.max_amps is some(most) and not (solved.inverter_amps(circuit, i) <= most) {
       found.push(:current(inverter.name))
     }
@@ -78,6 +119,8 @@ pub fn breaches(circuit: Network, solved: Flow) -> List<Limit> {
 
 // What holds the inverters once they have all run out in this direction.
 pub fn exhaustion(circuit: Network, sun: Sunshine, direction: Direction) -> List<Limit> {
+  claim not result.is_empty() and every limit in result { not limit.is_breach() }
+
   if circuit.inverters.is_empty() { return [:no_inverters(direction)] }
 
   var found = List<Limit>()

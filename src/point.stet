@@ -18,11 +18,25 @@ pub fn to_mvar(kvar: Int) -> F64 { F64(kvar) / 1000.0 }
 // A request is met by anything that rounds to it.
 const request_tolerance_mvar = 0.0005
 
+spec fn is_fair_refusal(found: [Limit], circuit: Network, request_mvar: F64, solved: Flow) -> Bool {
+  is_met = (request_mvar - solved.export.im).abs() <= 0.0005
+  not found.is_empty()
+    and (every limit in found { limit.is_breach() or not is_met })
+    and every limit: Limit {
+      if limit.is_breach() { found.has(limit) == limits.is_broken(limit, circuit, solved) }
+    }
+}
+
 pub fn operate(circuit: Network, sun: Sunshine, request_kvar: Int) -> Outcome {
   claim if result is :offered(solved) {
     solved.is_balanced(circuit)
       and limits.is_in_bounds(circuit, solved)
       and (to_mvar(request_kvar) - solved.export.im).abs() <= 0.0005
+  }
+
+  // A point is refused only for a reason, and it names exactly the bounds that are broken.
+  claim if result is :refused(solved, found) {
+    solved.is_balanced(circuit) and is_fair_refusal(found, circuit, to_mvar(request_kvar), solved)
   }
 
   // No tap is about to move, so a point in a hunting cycle is never offered.
@@ -51,6 +65,10 @@ pub fn operate(circuit: Network, sun: Sunshine, request_kvar: Int) -> Outcome {
 }
 
 fn judge(circuit: Network, sun: Sunshine, request_mvar: F64, take solved: Flow) -> Outcome {
+  claim if result is :refused(_, reasons) {
+    is_fair_refusal(reasons, circuit, request_mvar, old solved)
+  }
+
   var found = limits.breaches(circuit, solved)
   shortfall = request_mvar - solved.export.im
   is_met = shortfall.abs() <= request_tolerance_mvar

@@ -101,3 +101,26 @@ test "a disconnected branch beside any other changes nothing" (seed: u64) {
   request_kvar = rng.below(20_000) - 10_000
   expect operate(Network(larger), 60.0, request_kvar) == operate(Network(site), 60.0, request_kvar)
 }
+
+test "a verdict names the bounds that are broken in volts and amperes, and no others" (seed: u64) {
+  var rng = random.new(seed), site = samples.random_farm(edit rng)
+  for edit unit in site.transformers { unit.mva *= samples.between(edit rng, 0.7, 1.0) }
+  circuit = Network(site)
+  sun = F64(25 * rng.below(5))
+
+  for request_kvar in -10_000..=10_000 by 2000 {
+    outcome = operate(circuit, sun, request_kvar)
+    solved = match outcome {
+      :offered(settled) | :refused(settled, _) => settled
+      :hunting(_) | :diverged => continue
+    }
+
+    named = outcome.limits(circuit)
+    expect named.filter(limit => limit.is_breach()).map(limit => limit.describe()).sorted()
+      == Answer(circuit, solved).broken_bounds(site)
+
+    // The inverters are blamed only once they have all run out.
+    expect named.all(limit => limit.is_breach())
+      or solved.outputs.all(each => each.hold is not none)
+  }
+}
