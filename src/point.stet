@@ -27,6 +27,23 @@ spec fn is_fair_refusal(found: [Limit], circuit: Network, request_mvar: F64, sol
     }
 }
 
+// The flow with the taps at `from` moves them to `to`.
+spec fn leads(circuit: Network, sun: Sunshine, mvar: F64, from: List<Int>, to: List<Int>) -> Bool {
+  newton.solve(circuit, from, sun, mvar) is some(solved) and to == stepped(circuit, from, solved)
+}
+
+spec fn stepped(circuit: Network, from: List<Int>, solved: Flow) -> [Int] {
+  taps.next_positions(
+    circuit.changers.map(changer => changer.tap),
+    from,
+    circuit.changers.map(changer => solved.voltage_pu(changer.bus)),
+  )
+}
+
+spec fn is_path(circuit: Network, sun: Sunshine, mvar: F64, rounds: [List<Int>]) -> Bool {
+  every i in 1..rounds.size { leads(circuit, sun, mvar, rounds[i - 1], rounds[i]) }
+}
+
 pub fn operate(circuit: Network, sun: Sunshine, request_kvar: Int) -> Outcome {
   claim if result is :offered(solved) {
     solved.is_balanced(circuit)
@@ -51,10 +68,22 @@ pub fn operate(circuit: Network, sun: Sunshine, request_kvar: Int) -> Outcome {
       and dispatch.all_respect_limits(solved.outputs, circuit.inverters)
   }
 
+  // The sequence that's reported would really go round forever.
+  claim if result is :hunting(cycle) {
+    cycle.size >= 2
+      and is_path(circuit, sun, to_mvar(request_kvar), cycle)
+      and leads(circuit, sun, to_mvar(request_kvar), cycle[cycle.size - 1], cycle[0])
+  }
+
   // The plant controller is much faster than a tap, so it settles between one step and the next.
   request_mvar = to_mvar(request_kvar)
   var walk = taps.Walk(circuit.changers.map(changer => changer.tap))
   loop {
+    invariant is_path(circuit, sun, request_mvar, walk.earlier)
+    invariant if walk.earlier.last() is some(last) {
+      leads(circuit, sun, request_mvar, last, walk.positions)
+    }
+
     solved = newton.solve(circuit, walk.positions, sun, request_mvar) else return :diverged
     match walk.advance(circuit.changers.map(changer => solved.voltage_pu(changer.bus))) {
       :moved => {}

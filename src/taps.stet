@@ -25,7 +25,7 @@ pub spec fn are_in_range(taps: [Tap], positions: [Int]) -> Bool {
     and every i in 0..taps.size { taps[i].lowest <= positions[i] <= taps[i].highest }
 }
 
-fn next_positions(taps: [Tap], positions: [Int], voltages_pu: [F64]) -> List<Int> {
+pub fn next_positions(taps: [Tap], positions: [Int], voltages_pu: [F64]) -> List<Int> {
   claim result.size == taps.size
   claim every i in 0..taps.size {
     result[i] == next_position(taps[i], positions[i], voltages_pu[i])
@@ -38,7 +38,7 @@ fn next_positions(taps: [Tap], positions: [Int], voltages_pu: [F64]) -> List<Int
 pub type Walk {
   pub readonly taps: List<Tap>,
   pub readonly positions: List<Int>,
-  earlier: List<List<Int>>,
+  pub readonly earlier: List<List<Int>>,
 }
   claim are_in_range(@taps, @positions)
 
@@ -73,6 +73,11 @@ pub fn Walk.advance(edit self, voltages_pu: [F64]) -> Progress {
 
   claim if result is :hunting(cycle) {
     cycle.size >= 2 and cycle[0] == wanted and cycle[cycle.size - 1] == @positions
+  }
+
+  claim if result is :hunting(cycle) {
+    cycle.size <= @earlier.size + 1
+      and cycle == @earlier[@earlier.size + 1 - cycle.size..] + [@positions]
   }
 
   next = next_positions(@taps, @positions, voltages_pu)
