@@ -43,13 +43,60 @@ pub type Network {
   // Every result is worked out from a Network, so a disconnected inverter can't contribute.
   claim every inverter in @inverters { inverter.connected }
 
+spec fn is_named(buses: [Bus], index: Int, name: Name) -> Bool {
+  0 <= index < buses.size and buses[index].name == name
+}
+
+spec fn Branch.is_transformer(self, unit: Transformer, buses: [Bus]) -> Bool {
+  @name == unit.name and is_named(buses, @from, unit.high) and is_named(buses, @to, unit.low)
+}
+
+spec fn Branch.is_cable(self, cable: Cable, buses: [Bus]) -> Bool {
+  @name == cable.name
+    and is_named(buses, @from, cable.from)
+    and is_named(buses, @to, cable.to)
+    and @max_from_amps == cable.max_amps
+    and @max_to_amps == cable.max_amps
+}
+
+spec fn Network.has_branches_of(self, site: Farm) -> Bool {
+  @branches.size == site.transformers.size + site.cables.size
+    and (every i, unit in site.transformers { @branches[i].is_transformer(unit, @buses) })
+    and every i, cable in site.cables {
+      @branches[site.transformers.size + i].is_cable(cable, @buses)
+    }
+}
+
+spec fn Network.has_inverters_of(self, site: Farm) -> Bool {
+  identical(@inverters, site.inverters)
+    and @inverter_buses.size == @inverters.size
+    and every i, inverter in @inverters { is_named(@buses, @inverter_buses[i], inverter.bus) }
+}
+
 pub fn Network.new(listed: Farm) -> Network {
+  // The circuit is the live equipment and nothing else, wired and bounded as it's listed.
+  spec site = live.live_part(listed)
+  claim if succeeds {
+    identical(result.buses, site.buses)
+      and is_named(result.buses, result.source.bus, listed.grid.bus)
+  }
+
+  claim if succeeds { result.has_branches_of(site) }
+  claim if succeeds { result.has_inverters_of(site) }
+
   Farm { frequency_hz, grid, buses, cables, transformers, inverters } = live.live_part(listed)
   var indexes = Map<Name, Int>()
-  for index, bus in buses { indexes[bus.name] = index }
+  for index, bus in buses {
+    invariant every name, at in indexes { is_named(buses, at, name) }
+
+    indexes[bus.name] = index
+  }
 
   var branches = List<Branch>(), changers = List<Changer>()
-  for transformer in transformers {
+  for done, transformer in transformers {
+    invariant branches.size == done
+    invariant every i in 0..done { branches[i].is_transformer(transformers[i], buses) }
+
     (high, low) = (index_of(indexes, transformer.high), index_of(indexes, transformer.low))
     var branch = transformer_branch(transformer, buses, high, low)
     if transformer.tap is some(tap) {
@@ -60,7 +107,11 @@ pub fn Network.new(listed: Farm) -> Network {
     branches.push(branch)
   }
 
-  for cable in cables {
+  for done, cable in cables {
+    invariant branches.size == transformers.size + done
+    invariant every i, unit in transformers { branches[i].is_transformer(unit, buses) }
+    invariant every i in 0..done { branches[transformers.size + i].is_cable(cables[i], buses) }
+
     (from, to) = (index_of(indexes, cable.from), index_of(indexes, cable.to))
     branches.push(cable_branch(cable, buses, from, to, frequency_hz))
   }
