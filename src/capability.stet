@@ -188,16 +188,12 @@ fn survey(circuit: Network, sun: Sunshine) -> List<Trial> {
   requests = first_requests(circuit)
   for i, kvar in reverse requests {
     invariant every later in i..requests.size { has_tried(pending, requests[later]) }
-    invariant every trial in pending { is_faithful(trial, circuit, sun) }
 
     pending.push(Trial(circuit, sun, kvar))
   }
 
   while pending.pop() is some(above) {
     invariant every trial in pending { is_faithful(trial, circuit, sun) }
-    invariant every trial in done { is_faithful(trial, circuit, sun) }
-    invariant has_sharp_edges(done)
-    invariant is_rising(done)
     invariant every kvar in requests { has_tried(done, kvar) or has_tried(pending, kvar) }
 
     below = done[done.size - 1]

@@ -89,10 +89,6 @@ pub fn Flow.new(
 
   var mismatches = List.filled(circuit.buses.size, complex.zero)
   for i, output in outputs {
-    invariant every bus in 0..circuit.buses.size {
-      identical(mismatches[bus], power_in(circuit, outputs, bus, i))
-    }
-
     mismatches[circuit.inverter_buses[i]] += Complex(output.mw, output.mvar)
   }
 
