@@ -144,6 +144,16 @@ test "a narrow gap shows where an inverter's current peaks, as it reaches its ra
   expect disagreements(site, 100.0, every_kvar(5000, 7000)) == []
 }
 
+test "a voltage that peaks leaves a narrow gap under a ceiling, or a narrow range over a floor" {
+  // On a resistive cable in the dark, |V|^2 is about 1 + 2XQ - (RQ)^2, which peaks at Q = X / R^2.
+  var site = samples.one_cable(2.0, 0.106)
+  :offered(peak) = point.operate(Network(site), 0.0, 2650) else panic("refused")
+  bound = peak.voltage_pu(1) - 1e-7
+  if each(false, true) { site.buses[1].max_pu = bound } else { site.buses[1].min_pu = bound }
+
+  expect disagreements(site, 0.0, every_kvar(2000, 3000)) == []
+}
+
 // A voltage or a current whose bound can be moved without changing the flow.
 type Gauge = voltage(bus: Int) | cable(branch: Int) | inverter(Int)
 
