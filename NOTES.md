@@ -21,6 +21,7 @@
 - An inverter's MW are `peak_mw` times the sunshine, clipped at its rating. Its own losses aren't counted. Night is exactly 0% sun.
 - A tap is on the high winding, and a step up lowers the low side's voltage. The impedance, seen from the low side, doesn't change with it.
 - All taps that are outside their deadbands step together, and the flow has to converge at each step on the way.
+- "No convergence" means that, with the taps at some step on their way, no flow was found that the plant controller could hold. One in which less than a tenth of a further Mvar reaches the grid may count as collapsed.
 - A tap at the end of its range may rest outside its deadband. Only the buses' own bounds refuse a point.
 - A cable's current is bounded at both ends, and a transformer's by the rated current of each winding at position 0.
 - Equipment with no path to the grid counts as disconnected. Dead buses aren't shown, and their bounds don't apply. A disconnected cable is open at both ends.

@@ -38,20 +38,23 @@ A farm is a JSON file such as [meadow.json](examples/meadow.json), or `-` for st
 [NOTES.md](NOTES.md) has the modeling choices, which you should read before you rely on a result.
 
 ## How far to trust it
-**Proved,** for every input on which the calculation returns:
+**Proved,** for every input on which the calculation returns. The proofs start from the farm once it's read, and stop before the reports are laid out.
 - A tap moves at most one whole step in a round, and never leaves its range.
-- Taps are found to be hunting exactly when they would go back to earlier positions. At an offered point, no tap is about to move.
+- Taps are found to be hunting exactly when they would go back to earlier positions, and the sequence that's found really repeats. At an offered point, no tap is about to move.
 - No inverter exceeds its Mvar limits, or its rating by more than a part in a trillion.
-- An inverter that's marked as disconnected isn't in the circuit that's solved. Finding those that are cut off behind an open cable or transformer is only tested.
+- The circuit that's solved has exactly the equipment that's switched on and has a path to the grid, on the buses that you listed. Its buses, cables and inverters have the bounds that you listed.
+- A point that settles is refused only if it misses the request or breaks a bound, and the voltages and currents that it names are exactly those out of bounds.
 - Both ends of each range are offered, and the request one kvar further out is refused, by the limits that are named.
+- The map is right about 65 evenly spaced requests, which span the inverters' total rating in both directions.
 
-**Checked on every call,** with a proof that the check can't be skipped: an offered point balances power at every bus to 10 VA, meets the request to half a kvar, and has every voltage and current in bounds.
+**Checked on every call,** with a proof that the check can't be skipped or loosened: an offered point balances power at every bus to 10 VA, meets the request to half a kvar, and has every voltage and current in bounds. A refused point that has voltages balances too.
 
 **Only tested:**
-- The electrical formulas behind that check. Solutions of generated farms are judged by a separate model in volts and ohms, and small cases by closed forms.
-- That Newton's method finds a solution where there's a stable one, and that the search for ranges ends.
-- That every request between the ends of a range is offered, and no range is missed. The search tries 65 evenly spaced requests, and bisects wherever neighbors differ in their taps or their verdict. It could miss something narrow between two that agree. `solve` checks any one request.
-- That each refusal names the right equipment, reading the file, and printing the reports.
+- The electrical formulas behind that check, a transformer's rated currents, and giving each transformer its tap. Solutions and verdicts of generated farms are judged by a separate model in volts and ohms, and small cases by closed forms.
+- That "no convergence" is true. No proof says that any point converges. Newton's method is compared with a separate solver, on grids as weak as 1.5 times the inverters' MVA, with taps up to 24% from nominal. It can miss a solution at the edge of collapse, where less than a tenth of a further Mvar reaches the grid, or one far above nominal voltage on a still weaker grid.
+- That every other request in a range is offered, and no range is missed. The search bisects wherever neighbors differ in their taps or their verdict, or a voltage or a current is heading for its bound between them. Tests put bounds at the peaks and troughs of generated farms. It could still miss a narrow stretch where the taps rest differently or nothing converges, or a curve that turns twice, between two requests that agree. `solve` checks any one request.
+- That the inverters are blamed only once they have all run out, and how they share a request.
+- That the search ends, what's named when a level offers nothing, reading the file, and the reports.
 
 ## Speed
-On four cores, `range` takes 0.03 s for the example, 5 s for 200 inverters on 400 buses with 2 controlled taps, and 100 s for 1,000 inverters on 2,000 buses with 10. Its time grows with the buses times the controlled taps. `solve` takes 0.04 s on the largest.
+On four cores, `range` takes 0.03 s for the example, 6 s for 200 inverters on 400 buses with 2 controlled taps, and about two minutes for 1,000 inverters on 2,000 buses with 10. Its time grows with the buses times the controlled taps. `solve` takes 0.04 s on the largest.
