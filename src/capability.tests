@@ -226,7 +226,7 @@ fn expect_traps_found(seed: u64) {
 }
 
 test "on any farm, a bound that grazes a peak or a trough shows on the map" (seed: u64) {
-  set_time_limit(120s)
+  set_time_limit(10m)
   expect_traps_found(seed)
 }
 

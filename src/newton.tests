@@ -115,6 +115,7 @@ fn is_controllable(site: Farm, sun: Sunshine, answer: Answer) -> Bool {
 }
 
 test "on a weak grid with taps far from 0, a stable solution is always found" (seed: u64) {
+  set_time_limit(120s)
   var rng = random.new(seed)
   for _ in 0..10 { expect_stable_solution_found(edit rng) }
 }
