@@ -154,6 +154,18 @@ test "a voltage that peaks leaves a narrow gap under a ceiling, or a narrow rang
   expect disagreements(site, 0.0, every_kvar(2000, 3000)) == []
 }
 
+test "a narrow gap or range shows where parallel taps rest differently than on either side" {
+  // At 40% sun they rest at 4 and 0 from about 7.25 to 7.42 Mvar, and at 7 and -2 around that.
+  var site = samples.meadow(), second = farm.Transformer { ..site.transformers[0], name: "second" }
+  edit tap = second.tap else panic("main has a tap")
+  tap.position = -2
+  tap.control = farm.TapControl { min_pu: 1.0075, max_pu: 1.0325 }
+  site.transformers.push(second)
+  if each(false, true) { site.buses[1].max_pu = 1.009 } else { site.buses[1].min_pu = 1.009 }
+
+  expect disagreements(site, 40.0, every_kvar(7000, 7700)) == []
+}
+
 // A voltage or a current whose bound can be moved without changing the flow.
 type Gauge = voltage(bus: Int) | cable(branch: Int) | inverter(Int)
 
