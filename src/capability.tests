@@ -204,16 +204,23 @@ fn without_bounds(take site: Farm) -> Farm {
 // A farm with a bound that only just offers `kvar` or only just refuses it, unlike those around it.
 data Trap { site: Farm, kvar: Int }
 
+// Evenly spaced requests that are offered, with their flows.
+fn scan_of(circuit: Network, sun: Sunshine) -> List<(Int, Flow)> {
+  var scan = List<(Int, Flow)>()
+  for kvar in -12_000..12_000 by 41 {
+    if point.operate(circuit, sun, kvar) is :offered(solved) { scan.push((kvar, solved)) }
+  }
+
+  scan
+}
+
 // Sets one at each peak and trough of each voltage and current, but for those at a lasting tap
 // step.
 fn traps(listed: Farm, sun: Sunshine) -> List<Trap> {
   site = without_bounds(live.live_part(listed))
   circuit = Network(site)
-  var scan = List<(Int, Flow)>(), found = List<Trap>()
-  for kvar in -12_000..12_000 by 41 {
-    if point.operate(circuit, sun, kvar) is :offered(solved) { scan.push((kvar, solved)) }
-  }
-
+  scan = scan_of(circuit, sun)
+  var found = List<Trap>()
   for gauge in gauges(site) {
     values = scan.map(((_, solved)) => gauge.value(circuit, solved))
     for i in 1..values.size - 1 {
@@ -244,6 +251,55 @@ test "on any farm, a bound that grazes a peak or a trough shows on the map" (see
 
 test "so does one where a peak and a trough are close together, as inverters are held in turn" {
   expect_traps_found(each(57, 86, 242, 698, 92117786027948))
+}
+
+// Sets one in each stretch where the taps leave their positions and come back. A bus's voltage
+// jumps there, and its bound goes halfway up the jump.
+fn tap_traps(listed: Farm, sun: Sunshine) -> List<Trap> {
+  site = without_bounds(live.live_part(listed))
+  circuit = Network(site)
+  scan = scan_of(circuit, sun)
+  var found = List<Trap>()
+  for i in 1..scan.size {
+    (kvar, inside) = scan[i]
+    before = scan[i - 1].1
+    (_, after) = scan[i..].first_where(((_, next)) => next.positions != inside.positions) else break
+    if after.positions != before.positions { continue }
+
+    gauge = Gauge.voltage(circuit.changers[0].bus)
+    bound = (gauge.value(circuit, before) + gauge.value(circuit, inside)) / 2.0
+    found.push(Trap { site: gauge.bounded(site, bound), kvar })
+  }
+
+  found
+}
+
+// An inverter that delivers nothing leaves every flow as it was, but moves the sampled requests.
+fn with_idle_inverter(take site: Farm, mva: F64) -> Farm {
+  site.inverters.push(farm.Inverter {
+    name: "idle",
+    bus: site.grid.bus,
+    mva,
+    peak_mw: 0.0,
+    max_supply_mvar: 0.0,
+    max_absorb_mvar: 0.0,
+  })
+
+  site
+}
+
+test "on any farm, a stretch where the taps rest differently shows on the map" (seed: u64) {
+  set_time_limit(10m)
+  var rng = random.new(seed), found = List<Trap>()
+  sun = F64(25 * rng.below(5))
+  while found.is_empty() { found = tap_traps(samples.tangled_farm(edit rng), sun) }
+
+  for trap in found {
+    for _ in 0..4 {
+      resampled = with_idle_inverter(trap.site, samples.between(edit rng, 1.0, 100.0))
+      expect disagreements(resampled, sun, [trap.kvar]) == []
+    }
+  }
 }
 
 test "the search leaves no more than a 32nd of the inverters' rating untried" {

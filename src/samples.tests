@@ -102,6 +102,17 @@ pub fn weak_farm(edit rng: random.Rng) -> Farm {
   site
 }
 
+// As `random_farm`, with main taps in parallel whose deadbands barely overlap. They pull against
+// each other, so where they come to rest changes back and forth as the request rises.
+pub fn tangled_farm(edit rng: random.Rng) -> Farm {
+  var site = random_farm(edit rng)
+  var rival = random_transformer(edit rng, "rival", "grid", "mv0", 25.0)
+  edit tap = rival.tap else panic("they all have taps")
+  tap.control = farm.TapControl { min_pu: 0.97, max_pu: between(edit rng, 0.99, 0.995) }
+  site.transformers.push(rival)
+  site
+}
+
 fn random_cable(edit rng: random.Rng, name: Str, from: Str, to: Str) -> farm.Cable {
   farm.Cable {
     name,
