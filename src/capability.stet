@@ -26,10 +26,10 @@ pub data Capability {
   obstacles: List<Limit>,  // If there are no bands, why not.
 }
 
-// What became of one request. `positions` has one entry for taps that settled, or a cycle.
+// What became of one request.
 type Trial {
   kvar: Int,
-  positions: List<List<Int>>,
+  route: List<List<Int>>,
   verdict: Verdict,
   // If the taps settled. It's large, so it's dropped once the search has passed.
   reading: Reading?,
@@ -89,14 +89,10 @@ spec fn is_faithful(trial: Trial, circuit: Network, sun: Sunshine) -> Bool {
 fn Trial.new(circuit: Network, sun: Sunshine, kvar: Int) -> Trial {
   claim result.kvar == kvar and is_faithful(result, circuit, sun)
 
-  outcome = point.operate(circuit, sun, kvar)
+  point.Journey { route, outcome } = point.follow(circuit, sun, kvar)
   Trial {
     kvar,
-    positions: match outcome {
-      :offered(solved) | :refused(solved, _) => [solved.positions]
-      :hunting(cycle) => cycle.sorted()
-      :diverged => []
-    },
+    route,
     verdict: if outcome is :offered(solved) {
       :offered(solved.export.re, solved.total_loss(circuit).re)
     } else {
@@ -121,16 +117,18 @@ fn halfway(circuit: Network, sun: Sunshine, low_kvar: Int, high_kvar: Int) -> Tr
 
 fn Trial.touches(self, next: Trial) -> Bool { next.kvar == @kvar + 1 }
 
-// Whether two trials have the same taps, and were both offered or share a limit.
+// Whether the taps took the same route in two trials, and they were both offered or share a limit.
+// Resting in the same place isn't enough. Taps that got there by two routes may take a third in
+// between, which ends elsewhere.
 fn Trial.is_like(self, other: Trial) -> Bool {
-  if @positions != other.positions { return false }
+  if @route != other.route { return false }
   if @is_offered() { other.is_offered() } else { @limits().any(limit => other.limits().has(limit)) }
 }
 
 // What the trend from `outer` to `near` says of the way on to `far`, if it says anything.
 fn steadiness(outer: read Trial?, near: Trial, far: Trial) -> Bool? {
   third = try outer
-  if third.positions != near.positions { return none }
+  if third.route != near.route { return none }
 
   first = try third.reading
   second = try near.reading

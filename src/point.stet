@@ -12,6 +12,10 @@ pub type Outcome =
   | hunting(cycle: List<List<Int>>)
   | diverged
 
+// The route has the taps' positions in each round. If they hunt, it ends with the first that
+// repeat.
+pub data Journey { route: List<List<Int>>, outcome: Outcome }
+
 // Requests are in whole kvar, so that one that's printed can be asked for again exactly.
 pub fn to_mvar(kvar: Int) -> F64 { F64(kvar) / 1000.0 }
 
@@ -45,31 +49,35 @@ spec fn is_path(circuit: Network, sun: Sunshine, mvar: F64, rounds: [List<Int>])
 }
 
 pub fn operate(circuit: Network, sun: Sunshine, request_kvar: Int) -> Outcome {
-  claim if result is :offered(solved) {
+  follow(circuit, sun, request_kvar).outcome
+}
+
+pub fn follow(circuit: Network, sun: Sunshine, request_kvar: Int) -> Journey {
+  claim if result.outcome is :offered(solved) {
     solved.is_balanced(circuit)
       and limits.is_in_bounds(circuit, solved)
       and (to_mvar(request_kvar) - solved.export.im).abs() <= 0.0005
   }
 
   // A point is refused only for a reason, and it names exactly the bounds that are broken.
-  claim if result is :refused(solved, found) {
+  claim if result.outcome is :refused(solved, found) {
     solved.is_balanced(circuit) and is_fair_refusal(found, circuit, to_mvar(request_kvar), solved)
   }
 
   // No tap is about to move, so a point in a hunting cycle is never offered.
-  claim if result is :offered(solved) {
+  claim if result.outcome is :offered(solved) {
     every i, changer in circuit.changers {
       taps.is_at_rest(changer.tap, solved.positions[i], solved.voltage_pu(changer.bus))
     }
   }
 
-  claim if result is :offered(solved) | :refused(solved, _) {
+  claim if result.outcome is :offered(solved) | :refused(solved, _) {
     taps.are_in_range(circuit.changers.map(changer => changer.tap), solved.positions)
       and dispatch.all_respect_limits(solved.outputs, circuit.inverters)
   }
 
   // The sequence that's reported would really go round forever.
-  claim if result is :hunting(cycle) {
+  claim if result.outcome is :hunting(cycle) {
     cycle.size >= 2
       and is_path(circuit, sun, to_mvar(request_kvar), cycle)
       and leads(circuit, sun, to_mvar(request_kvar), cycle[cycle.size - 1], cycle[0])
@@ -84,11 +92,18 @@ pub fn operate(circuit: Network, sun: Sunshine, request_kvar: Int) -> Outcome {
       leads(circuit, sun, request_mvar, last, walk.positions)
     }
 
-    solved = newton.solve(circuit, walk.positions, sun, request_mvar) else return :diverged
+    solved = newton.solve(circuit, walk.positions, sun, request_mvar)
+      else return Journey { route: walk.route(), outcome: :diverged }
     match walk.advance(circuit.changers.map(changer => solved.voltage_pu(changer.bus))) {
       :moved => {}
-      :hunting(cycle) => return :hunting(cycle)
-      :settled => return judge(circuit, sun, request_mvar, solved)
+      :hunting(cycle) => return Journey {
+        route: walk.route() + [cycle[0]],
+        outcome: :hunting(cycle),
+      }
+      :settled => return Journey {
+        route: walk.route(),
+        outcome: judge(circuit, sun, request_mvar, solved),
+      }
     }
   }
 }

@@ -52,6 +52,8 @@ pub fn Walk.new(take taps: List<Tap>) -> Walk {
   Walk { positions: taps.map(tap => Int(tap.position)), taps, earlier: [] }
 }
 
+pub fn Walk.route(self) -> List<List<Int>> { @earlier + [@positions] }
+
 // Takes one round, given the voltage that each tap sees.
 pub fn Walk.advance(edit self, voltages_pu: [F64]) -> Progress {
   spec wanted = next_positions(old @taps, old @positions, voltages_pu)
