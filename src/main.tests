@@ -33,6 +33,15 @@ test "solve says why a point isn't offered, and still shows it" with scenarios {
   })
 }
 
+test "solve shows inverters that may not absorb as held, when it asks them to" with scenarios {
+  with_tool(() => {
+    input = meadow_json.replace(`"max_absorb_mvar": 2.64`, `"max_absorb_mvar": 0`)
+    stdout = run_command("solve - --mvar -5", input).stdout
+    expect stdout.lines()[0] == "-5.000 Mvar at 100% sun: not offered (inverter Mvar limits)"
+    expect stdout.count("held at its Mvar limit\n") == 4
+  })
+}
+
 test "solve reports hunting with its sequence, and shows no voltages" with scenarios {
   with_tool(() => {
     stdout = """
