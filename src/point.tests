@@ -124,3 +124,29 @@ test "a verdict names the bounds that are broken in volts and amperes, and no ot
       or solved.outputs.all(each => each.hold is not none)
   }
 }
+
+// What can leave an inverter with little or no reactive power, in one direction or both.
+type Handicap = unhindered | capped | no_supply | no_absorb | clipped | sleeper
+
+fn Handicap.inverter(self, name: Str) -> farm.Inverter {
+  plain = farm.Inverter { name, bus: "field", mva: 1.0, peak_mw: 0.8 }
+  match self {
+    :unhindered => plain
+    :capped => farm.Inverter { ..plain, max_supply_mvar: 0.2, max_absorb_mvar: 0.3 }
+    :no_supply => farm.Inverter { ..plain, max_supply_mvar: 0.0 }
+    :no_absorb => farm.Inverter { ..plain, max_absorb_mvar: 0.0 }
+    :clipped => farm.Inverter { ..plain, peak_mw: 1.3 }
+    :sleeper => farm.Inverter { ..plain, reactive_at_night: false }
+  }
+}
+
+test "when a request is missed, every inverter is held, by just the limits that are named" {
+  var site = samples.one_cable(0.1, 0.2)
+  site.inverters = [each(Handicap.all).inverter("a"), each(Handicap.all).inverter("b")]
+  :refused(solved, named) = operate(Network(site), each(0.0, 100.0), each(-2500, 2500))
+    else panic("it's more than their ratings")
+
+  blamed = named.filter_map(limit => if limit is :inverters_held(_, hold) { hold } else { none })
+  expect solved.outputs.all(output => output.hold is not none)
+  expect Set.of(solved.outputs.filter_map(output => output.hold)) == Set.of(blamed)
+}
