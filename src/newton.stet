@@ -35,14 +35,18 @@ pub fn solve(circuit: Network, positions: [Int], sun: Sunshine, request_mvar: F6
   least_mvar = -dispatch.total_headroom(circuit.inverters, sun, :absorb)
   most_mvar = dispatch.total_headroom(circuit.inverters, sun, :supply)
   var voltages = try unloaded_voltages(circuit, positions)
-  var total_mvar = 0.0, has_stopped = false
+
+  // The inverters are asked for all that's wanted. What they can give may be 0, which wouldn't tell
+  // them which way they're held.
+  var asked_mvar = 0.0, total_mvar = 0.0, has_stopped = false
 
   for _ in 0..max_iterations {
-    guess = Flow(circuit, positions, voltages, dispatch.share(circuit.inverters, sun, total_mvar))
+    guess = Flow(circuit, positions, voltages, dispatch.share(circuit.inverters, sun, asked_mvar))
     if has_stopped and guess.is_converged() { return guess }
 
     step = try newton_step(circuit, guess, request_mvar)
-    next_mvar = (total_mvar + step.wanted_mvar).clamp(least_mvar, most_mvar)
+    asked_mvar = total_mvar + step.wanted_mvar
+    next_mvar = asked_mvar.clamp(least_mvar, most_mvar)
     added_mvar = next_mvar - total_mvar
     total_mvar = next_mvar
 
