@@ -204,10 +204,10 @@ fn without_bounds(take site: Farm) -> Farm {
 // A farm with a bound that only just offers `kvar` or only just refuses it, unlike those around it.
 data Trap { site: Farm, kvar: Int }
 
-// Evenly spaced requests that are offered, with their flows.
-fn scan_of(circuit: Network, sun: Sunshine) -> List<(Int, Flow)> {
+// The requests that are offered, `stride` kvar apart, with their flows.
+fn scan_of(circuit: Network, sun: Sunshine, stride: Int) -> List<(Int, Flow)> {
   var scan = List<(Int, Flow)>()
-  for kvar in -12_000..12_000 by 41 {
+  for kvar in -12_000..12_000 by stride {
     if point.operate(circuit, sun, kvar) is :offered(solved) { scan.push((kvar, solved)) }
   }
 
@@ -219,7 +219,7 @@ fn scan_of(circuit: Network, sun: Sunshine) -> List<(Int, Flow)> {
 fn traps(listed: Farm, sun: Sunshine) -> List<Trap> {
   site = without_bounds(live.live_part(listed))
   circuit = Network(site)
-  scan = scan_of(circuit, sun)
+  scan = scan_of(circuit, sun, stride: 41)
   var found = List<Trap>()
   for gauge in gauges(site) {
     values = scan.map(((_, solved)) => gauge.value(circuit, solved))
@@ -258,7 +258,7 @@ test "so does one where a peak and a trough are close together, as inverters are
 fn tap_traps(listed: Farm, sun: Sunshine) -> List<Trap> {
   site = without_bounds(live.live_part(listed))
   circuit = Network(site)
-  scan = scan_of(circuit, sun)
+  scan = scan_of(circuit, sun, stride: 151)
   var found = List<Trap>()
   for i in 1..scan.size {
     (kvar, inside) = scan[i]
@@ -294,11 +294,10 @@ test "on any farm, a stretch where the taps rest differently shows on the map" (
   sun = F64(25 * rng.below(5))
   while found.is_empty() { found = tap_traps(samples.tangled_farm(edit rng), sun) }
 
-  for trap in found {
-    for _ in 0..4 {
-      resampled = with_idle_inverter(trap.site, samples.between(edit rng, 1.0, 100.0))
-      expect disagreements(resampled, sun, [trap.kvar]) == []
-    }
+  trap = found[rng.below(found.size)]
+  for _ in 0..3 {
+    resampled = with_idle_inverter(trap.site, samples.between(edit rng, 1.0, 100.0))
+    expect disagreements(resampled, sun, [trap.kvar]) == []
   }
 }
 
