@@ -1,30 +1,33 @@
 # Notes
 
 ## Open questions
-- **Does energy come before reactive power?** Taken as yes. An inverter never gives up megawatts to make room for megavars, so one that the sun has filled offers none.
-- **How is a request shared?** Taken as one plant controller that meters the grid bus, and asks every inverter for the same fraction of its rating. Inverters don't regulate their own voltage.
-- **Where do taps start?** Taken as the positions in the file, for every request. A real tap stays where the last request left it, so it may rest elsewhere in its deadband.
-- **Does an inverter's rating fall with its voltage?** Taken as no: it's held at its MVA. If `max_amps` is listed, a point that exceeds it is refused, and the inverter isn't turned down to fit.
-- **Do taps wait for each other?** Taken as no: each follows its own deadband, and all step together. So two in series can overshoot together and hunt, and two in parallel with different settings can end many steps apart. The alternative is time delays, or one tap that leads the others.
-- **Does a range have to reach the edge of collapse?** Taken as no. With about 100 km of 33 kV cable on a grid of twice the farm's MVA, a range can end in "no convergence" half an Mvar before the voltage collapses. The alternative is to trace the voltage curve there, with more solves.
-- **May the map miss a tap step that a voltage only just causes?** Taken as yes, though it breaks rule 7. Behind a cable that's nearly all resistance, a voltage can peak. If the peak passes a deadband by less than about 0.00001 per unit, the tap steps for a few hundred kvar, and the map may not see it. The alternative is to follow each tap's voltage in every round, which slows `range`.
+- **What if a request is met on the way to the inverters' utmost, but not at it?** Taken as offered, at the lowest fraction that meets it. Fewer MW mean that the transformers absorb fewer Mvar, so under priority the farm can absorb the most just before its inverters reach 0 MW. A request beyond that peak is refused with every inverter at its utmost, so it shows a little less than the range's end.
 
 ## Rules that must always hold
 1. A point is offered only if it converged, with every voltage and current in bounds.
 2. The voltages and losses that I'm shown obey the circuit laws for the farm that I listed.
 3. A tap takes only whole steps, and never leaves its range.
 4. A repeating sequence of taps is reported as hunting, and is never offered.
-5. No inverter is run beyond its rating or its reactive limits.
+5. No inverter makes less than 0 MW or more than its sunshine gives, or passes its rating or its Mvar limits.
 6. A disconnected inverter contributes nothing.
-7. If the map shows a range, the farm can deliver it, and the limit that's named is what stops it going further.
+7. If the map shows a range, the farm can deliver it, and the limit that's named is what stops it going further. README.md gives the limits of the search.
+8. An offered point never exports more than the limit, to half a kW.
+9. No megawatt is given up needlessly: only while the export is at its limit, to half a kW, or under priority when no inverter has spare room left in the direction that's needed.
 
 ## Other rules
 - The three phases are balanced. Angles are measured from the grid's source, and leave out the shifts of transformers' vector groups.
 - The grid's `voltage_pu` is the voltage behind its short-circuit impedance, so the grid bus's own voltage moves with the flow.
-- An inverter's MW are `peak_mw` times the sunshine, clipped at its rating. Its own losses aren't counted. Night is exactly 0% sun.
+- An inverter's sunshine gives `peak_mw` times the level of sun, clipped at its rating. What it makes less than that is given up. Its own losses aren't counted. Night is exactly 0% sun.
+- One plant controller meters the grid's bus, and asks every inverter for the same fraction of its rating in Mvar. Inverters don't regulate their own voltage.
+- The export limit is metered after losses. All inverters get one ceiling on their MW, as a fraction of their ratings, and it's the highest that keeps the limit. The rating that this frees is room for Mvar. The limit is never a reason for refusal.
+- By default energy comes first: an inverter gives up no MW for Mvar, so one that the sun has filled offers none.
+- Under reactive priority, once all have run out, those held by their rating are raised to a common fraction of it in Mvar, just enough to meet the request. Each gives up only the MW that its rating requires, which others may make up under the export limit. One stops at its Mvar limit, and sleepers stay asleep. If that's too little, the request is refused with every inverter at its utmost.
+- MW are never given up to relieve a voltage or a current. An inverter's rating doesn't fall with its voltage, and a point that exceeds its `max_amps` is refused.
 - A tap is on the high winding, and a step up lowers the low side's voltage. The impedance, seen from the low side, doesn't change with it.
-- All taps that are outside their deadbands step together, and the flow has to converge at each step on the way.
-- "No convergence" means that, with the taps at some step on their way, no flow was found that the plant controller could hold. One in which a further Mvar reaches the grid as less than a tenth, or as several, may count as collapsed.
+- For every request, taps start from the positions in the file.
+- Taps don't wait for each other: all that are outside their deadbands step together. So two in series can hunt together, and two in parallel can end many steps apart.
+- The controller settles both MW and Mvar between one tap step and the next, and the flow has to converge at each step on the way.
+- "No convergence" means that, with the taps at some step on their way, no flow was found that the plant controller could hold. One in which a further Mvar reaches the grid as less than a tenth, or as several, may count as collapsed, so a range needn't reach the edge of collapse.
 - A tap at the end of its range may rest outside its deadband. Only the buses' own bounds refuse a point.
 - A cable's current is bounded at both ends, and a transformer's by the rated current of each winding at position 0.
 - Equipment with no path to the grid counts as disconnected. Dead buses aren't shown, and their bounds don't apply. A disconnected cable is open at both ends.

@@ -51,8 +51,8 @@ A farm is a JSON file such as [meadow.json](examples/meadow.json), or `-` for st
 
 **Only tested:**
 - The electrical formulas behind that check, a transformer's rated currents, and giving each transformer its tap. Solutions and verdicts of generated farms are judged by a separate model in volts and ohms, and small cases by closed forms.
-- That "no convergence" is true. No proof says that any point converges. Newton's method is compared with a separate solver, on grids as weak as 1.5 times the inverters' MVA, with taps up to 24% from nominal. It can miss a solution at the edge of collapse, even one that's in bounds. That's where a further Mvar from the inverters reaches the grid as less than a tenth, or as several, which takes a great deal of cable charging. It can also miss one far above nominal voltage.
-- That every other request in a range is offered, and no range is missed. The search bisects wherever neighbors differ in their verdict or in any step that the taps take, or a voltage or a current is heading for its bound between them. Tests put bounds at the peaks and troughs of generated farms, and where their taps briefly rest differently. Between two requests that agree, it could still miss a voltage that peaks just past a tap's deadband, a stretch where nothing converges, or a curve that turns twice. `solve` checks any one request.
+- That "no convergence" is true. No proof says that any point converges. Newton's method is compared with a separate solver, on grids as weak as 1.5 times the inverters' MVA, with taps up to 24% from nominal. It can miss a solution at the edge of collapse, even one that's in bounds. That's where a further Mvar from the inverters reaches the grid as less than a tenth, or as several, which takes a great deal of cable charging. With about 100 km of 33 kV cable on a grid of twice the farm's MVA, a range can end half an Mvar early. It can also miss one far above nominal voltage.
+- That every other request in a range is offered, and no range is missed. The search bisects wherever neighbors differ in their verdict or in any step that the taps take, or a voltage or a current is heading for its bound between them. Tests put bounds at the peaks and troughs of generated farms, and where their taps briefly rest differently. Between two requests that agree, it could still miss a tap step where a voltage peaks less than about 0.00001 per unit past its deadband, a stretch where nothing converges, or a curve that turns twice. `solve` checks any one request.
 - What the inverters deliver within their limits: their MW at each level of sunshine, sleeping at night, and how they share a request. That they're blamed only once they have all run out.
 - That the search ends, what's named when a level offers nothing, the MW and losses at a range's ends, reading the file, and the reports.
 
