@@ -6,6 +6,11 @@ import ./farm { Inverter }
 // A percentage of full sun.
 pub type Sunshine = F64 where 0.0 <= it <= 100.0, "must be from 0 to 100"
 
+// The most MW that any inverter may make, as a fraction of its rating.
+pub type Ceiling = F64 where 0.0 <= it <= 1.0
+
+pub const no_ceiling: Ceiling = 1.0
+
 // Supplying reactive power is positive, and raises the voltage.
 pub table Direction | sign: F64 {
   supply            | 1.0
@@ -16,16 +21,20 @@ pub fn direction_of(mvar: F64) -> Direction {
   if mvar < 0.0 { :absorb } else { :supply }
 }
 
+fn Direction.signed(self, mvar: F64) -> F64 {
+  if self is :supply { mvar } else { -mvar }
+}
+
 // Why an inverter can give no more reactive power.
 pub type Hold = rating | reactive_limit | asleep
 
 pub data Headroom { mvar: F64, hold: Hold }
-pub data Output { mw: F64, mvar: F64, hold: Hold? }
+pub data Output { mw: F64, mvar: F64, hold: Hold?, given_up_mw: F64 = 0.0 }
 
-fn active_mw(inverter: Inverter, sun: Sunshine) -> F64 {
+fn active_mw(inverter: Inverter, sun: Sunshine, ceiling: Ceiling) -> F64 {
   claim 0.0 <= result <= inverter.mva
 
-  min(inverter.peak_mw * sun / 100.0, inverter.mva)
+  min(inverter.peak_mw * sun / 100.0, ceiling * inverter.mva)
 }
 
 // The reactive power that a rating has room for beside `mw`.
@@ -39,10 +48,11 @@ fn spare_mvar(mva: F64, mw: F64) -> F64 {
   (mva * mva - mw * mw).sqrt()
 }
 
-pub fn headroom(inverter: Inverter, sun: Sunshine, direction: Direction) -> Headroom {
+// The reactive power that an inverter has while it makes `mw`.
+pub fn headroom(inverter: Inverter, sun: Sunshine, mw: F64, direction: Direction) -> Headroom {
   if sun == 0.0 and not inverter.reactive_at_night { return Headroom { mvar: 0.0, hold: :asleep } }
 
-  spare = spare_mvar(inverter.mva, active_mw(inverter, sun))
+  spare = spare_mvar(inverter.mva, mw)
   listed = match direction {
     :supply => inverter.max_supply_mvar
     :absorb => inverter.max_absorb_mvar
@@ -52,8 +62,22 @@ pub fn headroom(inverter: Inverter, sun: Sunshine, direction: Direction) -> Head
   Headroom { mvar: spare, hold: :rating }
 }
 
-pub fn total_headroom(inverters: [Inverter], sun: Sunshine, direction: Direction) -> F64 {
-  inverters.sum(inverter => headroom(inverter, sun, direction).mvar)
+fn headroom_under(
+  inverter: Inverter,
+  sun: Sunshine,
+  ceiling: Ceiling,
+  direction: Direction,
+) -> F64 {
+  headroom(inverter, sun, active_mw(inverter, sun, ceiling), direction).mvar
+}
+
+pub fn total_headroom(
+  inverters: [Inverter],
+  sun: Sunshine,
+  direction: Direction,
+  ceiling: Ceiling = no_ceiling,
+) -> F64 {
+  inverters.sum(inverter => headroom_under(inverter, sun, ceiling, direction))
 }
 
 // The rating is allowed a part in a trillion for rounding.
@@ -69,40 +93,58 @@ pub spec fn all_respect_limits(outputs: [Output], inverters: [Inverter]) -> Bool
 }
 
 // What an inverter delivers when it's asked for `fraction` of its rating as reactive power.
-fn output(inverter: Inverter, sun: Sunshine, fraction: F64) -> Output {
+fn output(
+  inverter: Inverter,
+  sun: Sunshine,
+  fraction: F64,
+  ceiling: Ceiling = no_ceiling,
+) -> Output {
   claim respects_limits(result, inverter)
 
-  mw = active_mw(inverter, sun)
+  mw = active_mw(inverter, sun, ceiling)
+  given_up_mw = active_mw(inverter, sun, no_ceiling) - mw
   direction = direction_of(fraction)
-  room = headroom(inverter, sun, direction)
+  room = headroom(inverter, sun, mw, direction)
   wanted = fraction * inverter.mva
-  if wanted.abs() < room.mvar { return Output { mw, mvar: wanted, hold: none } }
-  Output { mw, mvar: if direction is :supply { room.mvar } else { -room.mvar }, hold: room.hold }
+  if wanted.abs() < room.mvar { return Output { mw, mvar: wanted, hold: none, given_up_mw } }
+  Output { mw, mvar: direction.signed(room.mvar), hold: room.hold, given_up_mw }
 }
 
 // Shares `total_mvar` among the inverters. If that's more than they have, they're all held.
-pub fn share(inverters: [Inverter], sun: Sunshine, total_mvar: F64) -> List<Output> {
+pub fn share(
+  inverters: [Inverter],
+  sun: Sunshine,
+  total_mvar: F64,
+  ceiling: Ceiling = no_ceiling,
+) -> List<Output> {
   claim all_respect_limits(result, inverters)
 
   direction = direction_of(total_mvar)
-  fraction = direction.sign * fraction_for(inverters, sun, direction, total_mvar.abs())
-  inverters.map(inverter => output(inverter, sun, fraction))
+  rooms = inverters.map(inverter => headroom_under(inverter, sun, ceiling, direction))
+  fraction = direction.sign * fraction_for(inverters, rooms, total_mvar.abs())
+  inverters.map(inverter => output(inverter, sun, fraction, ceiling))
 }
 
-// Raises the fraction, as water fills a tank, until no further inverter runs out.
-fn fraction_for(inverters: [Inverter], sun: Sunshine, direction: Direction, mvar: F64) -> F64 {
-  if mvar >= total_headroom(inverters, sun, direction) { return 1.0 }
+// The ceiling under which the inverters make `total_mw`, given what they deliver without one.
+pub fn ceiling_for(inverters: [Inverter], unlimited: [Output], total_mw: F64) -> Ceiling {
+  // Rounding can take the fraction just past 1.
+  min(fraction_for(inverters, unlimited.map(each => each.mw), total_mw), no_ceiling)
+}
+
+// The common fraction of their ratings at which the inverters give `total`, if each stops at its
+// room. It's raised, as water fills a tank, until no further inverter runs out.
+fn fraction_for(inverters: [Inverter], rooms: [F64], total: F64) -> F64 {
+  if total >= rooms.sum() { return 1.0 }
 
   var fraction = 0.0
   loop {
-    var held_mvar = 0.0, free_mva = 0.0
-    for inverter in inverters {
-      room = headroom(inverter, sun, direction).mvar
-      if fraction * inverter.mva < room { free_mva += inverter.mva } else { held_mvar += room }
+    var held = 0.0, free_mva = 0.0
+    for i, inverter in inverters {
+      if fraction * inverter.mva < rooms[i] { free_mva += inverter.mva } else { held += rooms[i] }
     }
 
     if free_mva == 0.0 { return fraction }
-    needed = (mvar - held_mvar) / free_mva
+    needed = (total - held) / free_mva
     if needed > fraction { fraction = needed } else { return fraction }
   }
 }

@@ -29,6 +29,14 @@ test "a request is shared by rating, and the others make up for one that runs ou
   expect share(fleet, 100.0, -10.5).map(each => each.mvar) == [-3.0, -7.5]
 }
 
+test "a ceiling turns down only the inverters above it, and frees their rating for Mvar" {
+  fleet = [unit(5.0, 6.5), unit(5.0, 3.0)]
+  expect share(fleet, 100.0, 9.0, ceiling: 0.8) == [
+    Output { mw: 4.0, mvar: 3.0, hold: :rating, given_up_mw: 1.0 },
+    Output { mw: 3.0, mvar: 4.0, hold: :rating, given_up_mw: 0.0 },
+  ]
+}
+
 type Tenths = Int where 1 <= it <= 100
 
 test "the shares add up to the request, or to all that there is" (
@@ -46,4 +54,16 @@ test "the shares add up to the request, or to all that there is" (
 
   expect outputs.sum(each => each.mvar).is_near(wanted.clamp(-available, available), 1e-9)
   if wanted.abs() >= available { expect outputs.all(each => each.hold is not none) }
+}
+
+test "the ceiling for a total makes that total, or all that the sun gives" (
+  sizes: List<(Tenths, Tenths)>,
+  quarters: u8,
+) {
+  fleet = sizes.map(((mva, mw)) => unit(F64(mva) / 10.0, F64(mw) / 10.0))
+  unlimited = share(fleet, 80.0, 0.0)
+  total_mw = F64(quarters) / 4.0
+  made_mw = share(fleet, 80.0, 0.0, ceiling_for(fleet, unlimited, total_mw)).sum(each => each.mw)
+
+  expect made_mw.is_near(min(total_mw, unlimited.sum(each => each.mw)), 1e-9)
 }

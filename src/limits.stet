@@ -118,14 +118,20 @@ pub fn breaches(circuit: Network, solved: Flow) -> List<Limit> {
 }
 
 // What holds the inverters once they have all run out in this direction.
-pub fn exhaustion(circuit: Network, sun: Sunshine, direction: Direction) -> List<Limit> {
+pub fn exhaustion(
+  circuit: Network,
+  sun: Sunshine,
+  solved: Flow,
+  direction: Direction,
+) -> List<Limit> {
   claim not result.is_empty() and every limit in result { not limit.is_breach() }
 
   if circuit.inverters.is_empty() { return [:no_inverters(direction)] }
 
   var found = List<Limit>()
-  for inverter in circuit.inverters {
-    found.push_unique(:inverters_held(direction, dispatch.headroom(inverter, sun, direction).hold))
+  for i, inverter in circuit.inverters {
+    room = dispatch.headroom(inverter, sun, solved.outputs[i].mw, direction)
+    found.push_unique(:inverters_held(direction, room.hold))
   }
 
   found

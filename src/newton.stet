@@ -2,7 +2,7 @@
 // reactive power of the inverters. The equations are each bus's balance of power, and the request.
 import math
 import ./complex { Complex }
-import ./dispatch { Sunshine }
+import ./dispatch { Ceiling, Sunshine }
 import ./flow { Flow }
 import ./network { Network }
 import ./sparse { Block }
@@ -23,7 +23,13 @@ const least_response = 0.1
 //
 // It always starts from the same voltages, so the same taps always give the same answer. That's why
 // taps that come back to earlier positions are sure to go round again.
-pub fn solve(circuit: Network, positions: [Int], sun: Sunshine, request_mvar: F64) -> Flow? {
+pub fn solve(
+  circuit: Network,
+  positions: [Int],
+  sun: Sunshine,
+  request_mvar: F64,
+  ceiling: Ceiling = dispatch.no_ceiling,
+) -> Flow? {
   claim if result is some(solved) {
     solved.is_balanced(circuit) and solved.positions == positions
   }
@@ -32,8 +38,8 @@ pub fn solve(circuit: Network, positions: [Int], sun: Sunshine, request_mvar: F6
     dispatch.all_respect_limits(solved.outputs, circuit.inverters)
   }
 
-  least_mvar = -dispatch.total_headroom(circuit.inverters, sun, :absorb)
-  most_mvar = dispatch.total_headroom(circuit.inverters, sun, :supply)
+  least_mvar = -dispatch.total_headroom(circuit.inverters, sun, :absorb, ceiling)
+  most_mvar = dispatch.total_headroom(circuit.inverters, sun, :supply, ceiling)
   var voltages = try unloaded_voltages(circuit, positions)
 
   // The inverters are asked for all that's wanted. What they can give may be 0, which wouldn't tell
@@ -41,7 +47,8 @@ pub fn solve(circuit: Network, positions: [Int], sun: Sunshine, request_mvar: F6
   var asked_mvar = 0.0, total_mvar = 0.0, has_stopped = false
 
   for _ in 0..max_iterations {
-    guess = Flow(circuit, positions, voltages, dispatch.share(circuit.inverters, sun, asked_mvar))
+    outputs = dispatch.share(circuit.inverters, sun, asked_mvar, ceiling)
+    guess = Flow(circuit, positions, voltages, outputs)
     if has_stopped and guess.is_converged() { return guess }
 
     step = try newton_step(circuit, guess, request_mvar)

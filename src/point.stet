@@ -119,7 +119,7 @@ fn judge(circuit: Network, sun: Sunshine, request_mvar: F64, take solved: Flow) 
   if is_met and found.is_empty() { return :offered(solved) }
 
   if not is_met {
-    found += limits.exhaustion(circuit, sun, dispatch.direction_of(shortfall))
+    found += limits.exhaustion(circuit, sun, solved, dispatch.direction_of(shortfall))
   }
 
   :refused(solved, found)

@@ -112,7 +112,7 @@ fn TapRow.new(circuit: Network, solved: Flow, i: Int) -> TapRow {
 }
 
 fn InverterRow.new(circuit: Network, solved: Flow, i: Int) -> InverterRow {
-  dispatch.Output { mw, mvar, hold } = solved.outputs[i]
+  dispatch.Output { mw, mvar, hold, given_up_mw: _ } = solved.outputs[i]
   amps = solved.inverter_amps(circuit, i)
   InverterRow { name: circuit.inverters[i].name, mw, mvar, amps, hold }
 }
