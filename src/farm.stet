@@ -25,6 +25,7 @@ pub data Grid {
   voltage_pu: PerUnit = 1.0,
   short_circuit_mva: Positive? = none,
   x_over_r: NonNegative = 10.0,
+  max_export_mw: NonNegative? = none,  // Metered at its bus.
 }
 
 pub data Bus { name: Name, kv: Positive, min_pu: PerUnit = 0.9, max_pu: PerUnit = 1.1 }

@@ -127,6 +127,8 @@ pub fn Flow.is_converged(self) -> Bool {
   @mismatches.all(mismatch => mismatch.magnitude() <= tolerance_mva)
 }
 
+pub fn Flow.given_up_mw(self) -> F64 { @outputs.sum(output => output.given_up_mw) }
+
 pub fn Flow.voltage_pu(self, bus: Int) -> F64 { @voltages[bus].magnitude() }
 
 // The currents at a branch's `from` and `to` ends.

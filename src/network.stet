@@ -31,6 +31,7 @@ pub data Source { bus: Int, voltage: Complex, admittance: Complex? }
 
 pub type Network {
   pub readonly source: Source,
+  pub readonly max_export_mw: F64?,
   pub readonly buses: List<Bus>,
   pub readonly branches: List<Branch>,
   pub readonly outward: List<Int>,  // The indexes of the branches, nearest to the grid first.
@@ -118,6 +119,7 @@ pub fn Network.new(listed: Farm) -> Network {
 
   Network {
     source: grid_source(grid, index_of(indexes, grid.bus)),
+    max_export_mw: grid.max_export_mw,
     outward: outward_order(buses.size, branches, index_of(indexes, grid.bus)),
     inverter_buses: inverters.map(inverter => index_of(indexes, inverter.bus)),
     pattern: sparse.Pattern(buses.size, branches.map(branch => (branch.from, branch.to))),

@@ -1,9 +1,9 @@
 // Where the farm ends up when the grid asks it for reactive power, and whether that can be offered.
+import ./controller
 import ./dispatch { Sunshine }
 import ./flow { Flow }
 import ./limits { Limit }
 import ./network { Network }
-import ./newton
 import ./taps
 
 pub type Outcome =
@@ -33,7 +33,8 @@ spec fn is_fair_refusal(found: [Limit], circuit: Network, request_mvar: F64, sol
 
 // The flow with the taps at `from` moves them to `to`.
 spec fn leads(circuit: Network, sun: Sunshine, mvar: F64, from: List<Int>, to: List<Int>) -> Bool {
-  newton.solve(circuit, from, sun, mvar) is some(solved) and to == stepped(circuit, from, solved)
+  controller.settle(circuit, from, sun, mvar) is some(solved)
+    and to == stepped(circuit, from, solved)
 }
 
 spec fn stepped(circuit: Network, from: List<Int>, solved: Flow) -> [Int] {
@@ -92,7 +93,7 @@ pub fn follow(circuit: Network, sun: Sunshine, request_kvar: Int) -> Journey {
       leads(circuit, sun, request_mvar, last, walk.positions)
     }
 
-    solved = newton.solve(circuit, walk.positions, sun, request_mvar)
+    solved = controller.settle(circuit, walk.positions, sun, request_mvar)
       else return Journey { route: walk.route(), outcome: :diverged }
     match walk.advance(circuit.changers.map(changer => solved.voltage_pu(changer.bus))) {
       :moved => {}

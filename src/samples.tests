@@ -113,6 +113,20 @@ pub fn tangled_farm(edit rng: random.Rng) -> Farm {
   site
 }
 
+// As `random_farm`, with more panels, so that many inverters clip, and a limit on the export.
+pub fn oversized_farm(edit rng: random.Rng) -> Farm {
+  var site = random_farm(edit rng)
+  for edit inverter in site.inverters { inverter.peak_mw *= 1.4 }
+  total_mva = site.inverters.sum(each => F64(each.mva))
+  site.grid.max_export_mw = if rng.below(10) == 0 {
+    0.0
+  } else {
+    total_mva * between(edit rng, 0.2, 1.0)
+  }
+
+  site
+}
+
 fn random_cable(edit rng: random.Rng, name: Str, from: Str, to: Str) -> farm.Cable {
   farm.Cable {
     name,

@@ -1,0 +1,32 @@
+fn is_at(found: Sample?, expected: F64) -> Bool {
+  found is some(sample) and sample.at.is_near(expected, 1e-6) and sample.error.abs() <= precision
+}
+
+test "a gentle curve takes a few samples" {
+  var count = 0
+  found = root(0.0, 20.0, 9.5, at => {
+    count += 1
+    at - 0.001 * at * at - 10.1
+  })
+
+  expect is_at(found, 10.2041242) and count <= 5
+}
+
+test "a root is found at an end, beside a flat stretch and beside a cliff" {
+  expect is_at(root(3.0, 9.0, 6.0, at => at - 3.0), 3.0)
+  expect is_at(root(0.0, 9.0, 0.001, at => min(at - 1.0, 0.001)), 1.0)
+  expect is_at(root(0.0, 9.0, 0.01, at => 0.01 - (9.0 - at).sqrt()), 8.9999)
+}
+
+test "a root is found beside a collapse, on either side" {
+  expect is_at(root(0.0, 9.0, none, at => if at < 4.1 { at * at - 16.0 } else { none }), 4.0)
+  expect is_at(root(0.0, 9.0, 6.5, at => if at > 3.9 { at * at / 10.0 - 1.6 } else { none }), 4.0)
+}
+
+test "with no root, the search ends with the closest sample" {
+  expect root(0.0, 9.0, none, _ => none) is none
+  expect root(0.0, 9.0, none, at => if at < 4.0 { at - 5.0 } else { none }) is some(short)
+    and -1.1 < short.error < -1.0
+  expect root(0.0, 9.0, 2.0, at => if at < 4.0 { -1.0 } else { 2.0 }) is some(jump)
+    and jump.error == -1.0
+}
