@@ -16,7 +16,7 @@ const samples_per_direction = 32
 const unreachable_kvar = 1 << 60
 
 // One end of a band, and what refuses the next kvar beyond it.
-pub data Edge { kvar: Int, export_mw: F64, loss_mw: F64, limits: List<Limit> }
+pub data Edge { kvar: Int, export_mw: F64, given_up_mw: F64, loss_mw: F64, limits: List<Limit> }
 
 pub data Band { low: Edge, high: Edge }
 
@@ -35,7 +35,7 @@ type Trial {
   reading: Reading?,
 }
 
-type Verdict = offered(export_mw: F64, loss_mw: F64) | refused(List<Limit>)
+type Verdict = offered(export_mw: F64, given_up_mw: F64, loss_mw: F64) | refused(List<Limit>)
 
 // The edge's own request is offered, and the next one outward is refused by the limits it names.
 spec fn is_exact(end: Edge, outward: Int, circuit: Network, sun: Sunshine) -> Bool {
@@ -81,7 +81,7 @@ pub fn Capability.new(circuit: Network, sun: Sunshine) -> Capability {
 
 spec fn is_faithful(trial: Trial, circuit: Network, sun: Sunshine) -> Bool {
   match trial.verdict {
-    :offered(_, _) => is_offered(circuit, sun, trial.kvar)
+    :offered(_, _, _) => is_offered(circuit, sun, trial.kvar)
     :refused(found) => is_refused(circuit, sun, trial.kvar, found)
   }
 }
@@ -94,7 +94,7 @@ fn Trial.new(circuit: Network, sun: Sunshine, kvar: Int) -> Trial {
     kvar,
     route,
     verdict: if outcome is :offered(solved) {
-      :offered(solved.export.re, solved.total_loss(circuit).re)
+      :offered(solved.export.re, solved.given_up_mw(), solved.total_loss(circuit).re)
     } else {
       :refused(outcome.limits(circuit))
     },
@@ -105,7 +105,7 @@ fn Trial.new(circuit: Network, sun: Sunshine, kvar: Int) -> Trial {
   }
 }
 
-fn Trial.is_offered(self) -> Bool { @verdict is :offered(_, _) }
+fn Trial.is_offered(self) -> Bool { @verdict is :offered(_, _, _) }
 
 fn Trial.limits(self) -> [Limit] {
   if @verdict is :refused(found) { found } else { [] }
@@ -275,8 +275,8 @@ fn offered_runs(trials: [Trial]) -> List<(Int, Int)> {
 }
 
 fn edge(inside: Trial, outside: Trial) -> Edge {
-  :offered(export_mw, loss_mw) = inside.verdict else panic("a band's ends are offered")
-  Edge { kvar: inside.kvar, export_mw, loss_mw, limits: outside.limits() }
+  :offered(export_mw, given_up_mw, loss_mw) = inside.verdict else panic("a band's ends are offered")
+  Edge { kvar: inside.kvar, export_mw, given_up_mw, loss_mw, limits: outside.limits() }
 }
 
 // Why nothing is offered. Asking for too much always runs the inverters out or collapses the

@@ -7,7 +7,7 @@ fn level(sun: F64, ranges: [(Int, Int)]) -> Capability {
 }
 
 fn at(kvar: Int) -> capability.Edge {
-  capability.Edge { kvar, export_mw: 0.0, loss_mw: 0.0, limits: [] }
+  capability.Edge { kvar, export_mw: 0.0, given_up_mw: 0.0, loss_mw: 0.0, limits: [] }
 }
 
 test "a gap or a band of one kvar still shows" {

@@ -23,6 +23,11 @@ pub fn section(headings: List<Text>, rows: List<List<Text>>, remarks: Str = "") 
   "\n" + lines.lines().map(line => "{line.trim_end()}\n").join("")
 }
 
+// The cell of a column that only some reports have.
+pub fn cell_if(is_shown: Bool, cell: Str) -> List<Text> {
+  if is_shown { [cell] } else { [] }
+}
+
 pub fn disconnected_note(names: [Text]) -> Text {
   if names.is_empty() { "" } else { "\nDisconnected: {listed(names)}\n" }
 }

@@ -14,8 +14,9 @@ import ./range_report
 
 // Solves a solar farm's power flow, and maps the reactive power that it can offer the grid.
 data Options {
-  grid_voltage: farm.PerUnit?,  // use this grid voltage in place of the file's
-  as_json: Bool,                // print JSON, for other programs
+  grid_voltage: farm.PerUnit?,    // use this grid voltage in place of the file's
+  max_export: farm.NonNegative?,  // use this export limit in place of the file's
+  as_json: Bool,                  // print JSON, for other programs
   command: Command,
 }
 
@@ -35,7 +36,10 @@ data Range {
 }
 
 Options is cli.Cli {
-  grid_voltage as "--grid-voltage PU", as_json as "--json", command as "COMMAND"
+  grid_voltage as "--grid-voltage PU",
+  max_export as "--max-export MW",
+  as_json as "--json",
+  command as "COMMAND"
 }
 
 Solve is cli.Cli { sun as "--sun PERCENT", mvar as "--mvar MVAR" }
@@ -53,6 +57,7 @@ data Answer { text: Text, is_offered: Bool }
 fn load(file: cli.FileOrDash, options: Options) -> Network {
   var site = farm.parse(io.reader_or_stdin(file.path()).read_all())
   if options.grid_voltage is some(voltage) { site.grid.voltage_pu = voltage }
+  if options.max_export is some(mw) { site.grid.max_export_mw = mw }
   Network(site)
 }
 
@@ -75,14 +80,21 @@ fn run(options: Options) -> Answer {
 
 fn Solve.answer(self, circuit: Network, as_json: Bool) -> Answer {
   report = point_report.Report(circuit, @sun, @mvar.units)
-  Answer { text: if as_json { to_json(report) } else { report.text() }, is_offered: report.offered }
+  Answer {
+    text: if as_json { to_json(report) } else { report.text(circuit.may_give_up_mw()) },
+    is_offered: report.offered,
+  }
 }
 
 fn Range.answer(self, circuit: Network, as_json: Bool) -> Answer {
   levels = parallel.map(@levels(), sun => Capability(circuit, sun))
   report = range_report.Report(circuit, levels)
   Answer {
-    text: if as_json { to_json(report) } else { report.text() + chart.draw(levels) },
+    text: if as_json {
+      to_json(report)
+    } else {
+      report.text(circuit.may_give_up_mw()) + chart.draw(levels)
+    },
     is_offered: levels.all(level => not level.bands.is_empty()),
   }
 }

@@ -5,9 +5,15 @@ import ./samples { meadow_json }
 
 const solve_output: Str = embed "../examples/meadow-solve.txt"
 const range_output: Str = embed "../examples/meadow-range.txt"
+const oversized_json: Str = embed "../examples/oversized.json"
 
 fn with_tool(scene: fn()) {
-  scenarios.run(main, autostart: false, files: [("meadow.json", meadow_json)], scene)
+  scenarios.run(
+    main,
+    autostart: false,
+    files: [("meadow.json", meadow_json), ("oversized.json", oversized_json)],
+    scene,
+  )
 }
 
 // The example farm, with a deadband that's narrower than a tap step.
@@ -65,7 +71,9 @@ test "bad input exits with 2" with scenarios {
       stderr: "solarflow: two pieces of equipment are named main\n",
     }
 
-    for option in ["--sun 101", "--sun nan", "--mvar 1.2345", "--grid-voltage 0"] {
+    for option in [
+      "--sun 101", "--sun nan", "--mvar 1.2345", "--grid-voltage 0", "--max-export nan",
+    ] {
       expect run_command("solve meadow.json {option}").exit_code == 2
     }
   })
@@ -128,5 +136,116 @@ test "range prints JSON" with scenarios {
     end = report.at("levels").item(0).at("ranges").item(0).at("from")
     expect end.at("mvar").float() == -11.099
     expect end.at("limits").decode<List<Text>>() == ["current in south-feeder"]
+  })
+}
+
+test "solve keeps the export limit, and shows what that gives up" with scenarios {
+  with_tool(() => {
+    stdout = """
+      5.000 Mvar at 100% sun: offered
+      To the grid: 14.000 MW, 5.000 Mvar
+      Losses: 137.7 kW, 901.7 kvar
+      Given up: 2.862 MW
+
+      Bus             kV      pu  Degrees
+      grid       133.354  1.0103     1.27
+      collector   33.109  1.0033     5.16
+      field       33.388  1.0117     5.29
+
+      Branch  A from   A to  Loading  kW lost  kvar lost
+      main      64.4  267.6    61.2%     54.8     1159.0
+      feeder   208.8  206.8    69.6%     82.9     -257.3
+
+      Tap   Position
+      main         3
+
+      Inverter     MW  Given up   Mvar      A
+      east      6.364     1.636  2.485  118.1
+      west      4.773     1.227  1.864   88.6
+      shaded    3.000     0.000  1.553   58.9
+
+      Disconnected: spare
+
+      """
+    expect run_command("solve oversized.json --mvar 5") == CommandResult { stdout }
+  })
+}
+
+test "range shows what's given up at each end" with scenarios {
+  with_tool(() => {
+    stdout = """
+
+      Sun            Mvar      MW  Given up  kW lost  Limited by
+      0%    from   -7.814  -0.037     0.000     37.3  inverter Mvar limits, inverters asleep
+              to    7.761  -0.039     0.000     39.2  inverter Mvar limits, inverters asleep
+      50%   from  -13.288   9.849     0.000    151.0  inverter Mvar limits
+              to   11.293   9.849     0.000    150.9  inverter Mvar limits
+      100%  from  -12.776  14.000     2.815    185.0  inverter Mvar limits, inverter ratings
+              to   10.033  14.000     2.816    184.1  inverter Mvar limits, inverter ratings
+
+      Disconnected: spare
+
+      100% ····░█████████████████████████████████████████████░··········
+       50% ···░█████████████████████████████████████████████████░·······
+        0% ··············░███████████████████████████████░··············
+           ┬─────────┬─────────┬─────────┬─────────┬─────────┬─────────┬
+          -15       -10       -5         0         5        10        15 Mvar
+           absorbing       █ offered   ░ partly offered        supplying
+
+      """
+    input = oversized_json.replace(`"max_export_mw": 14`, `"max_export_mw": 14, "voltage_pu": 0.98`)
+    expect run_command("range - --sun 0 --sun 50 --sun 100", input) == CommandResult { stdout }
+  })
+}
+
+test "a level that offers nothing keeps its reason under its heading" with scenarios {
+  with_tool(() => {
+    input = oversized_json.replace(`"max_amps": 300`, `"max_amps": 100`)
+    expect run_command("range - --sun 100", input).stdout.lines()[1..3] == [
+      "Sun     Mvar  MW  Given up  kW lost  Limited by",
+      "100%    none                         current in feeder",
+    ]
+  })
+}
+
+test "--max-export sets or replaces the limit, which shows even if it costs nothing"
+    with scenarios {
+  with_tool(() => {
+    expect run_command("solve meadow.json --max-export 0").stdout.contains("grid: 0.000 MW")
+    expect run_command("solve oversized.json --max-export 15").stdout.contains("grid: 15.000 MW")
+    expect run_command("solve meadow.json --max-export 1000000").stdout.lines()[3]
+      == "Given up: 0.000 MW"
+  })
+}
+
+test "an export limit out of bounds is bad input, and is named" with scenarios {
+  with_tool(() => {
+    for mw in ["-1", "1000000.1", "1e999"] {
+      by_option = run_command("range meadow.json --max-export {mw}")
+      expect by_option.exit_code == 2 and by_option.stderr.contains("--max-export")
+
+      input = oversized_json.replace(`"max_export_mw": 14`, `"max_export_mw": ` + mw)
+      by_file = run_command("range -", input)
+      expect by_file.exit_code == 2 and by_file.stdout == ""
+      expect by_file.stderr.contains("max_export_mw")
+    }
+  })
+}
+
+test "JSON always has the MW that are given up" with scenarios {
+  with_tool(() => {
+    for (file, total, first, at_end) in [
+      ("meadow", 0.0, 0.0, 0.0),
+      ("oversized", 2.862, 1.636, 2.816),
+    ] {
+      solution = json.parse(run_command("solve {file}.json --mvar 5 --json").stdout).at("solution")
+      expect solution.at("given_up_mw").float().round_to(3) == total
+      expect solution.at("inverters").item(0).at("given_up_mw").float().round_to(3) == first
+
+      report =
+        json.parse(run_command("range {file}.json --sun 100 --grid-voltage 0.98 --json").stdout)
+      end = report.at("levels").item(0).at("ranges").item(0).at("to")
+      expect end.at("given_up_mw").float().round_to(3) == at_end
+    }
   })
 }

@@ -131,6 +131,8 @@ pub fn Network.new(listed: Farm) -> Network {
   }
 }
 
+pub fn Network.may_give_up_mw(self) -> Bool { @max_export_mw is not none }
+
 fn index_of(indexes: Map<Name, Int>, bus: Name) -> Int {
   indexes.get(bus) else panic("live equipment is on a live bus")
 }

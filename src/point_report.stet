@@ -2,7 +2,7 @@
 import json { Json }
 import ./dispatch { Hold, Sunshine }
 import ./flow { Flow }
-import ./layout { fixed, listed, section }
+import ./layout { cell_if, fixed, listed, section }
 import ./network { Network }
 import ./point { Outcome }
 import ./taps
@@ -22,6 +22,7 @@ pub data Solution {
   export_mvar: F64,
   loss_kw: F64,
   loss_kvar: F64,
+  given_up_mw: F64,
   buses: List<BusRow>,
   branches: List<BranchRow>,
   taps: List<TapRow>,
@@ -31,7 +32,7 @@ pub data Solution {
 pub data HuntingRow { name: Text, positions: List<Int> }
 pub data BusRow { name: Text, kv: F64, pu: F64, degrees: F64 }
 pub data TapRow { name: Text, position: Int, at_end_of_range: Bool }
-pub data InverterRow { name: Text, mw: F64, mvar: F64, amps: F64, hold: Hold? }
+pub data InverterRow { name: Text, mw: F64, given_up_mw: F64, mvar: F64, amps: F64, hold: Hold? }
 
 // A transformer runs from its high side to its low side.
 pub data BranchRow {
@@ -76,6 +77,7 @@ fn Solution.new(circuit: Network, solved: Flow) -> Solution {
     export_mvar: solved.export.im,
     loss_kw: loss.re,
     loss_kvar: loss.im,
+    given_up_mw: solved.given_up_mw(),
     buses: List.filled_by(circuit.buses.size, i => BusRow(circuit, solved, i)),
     branches: List.filled_by(circuit.branches.size, i => BranchRow(circuit, solved, i)),
     taps: List.filled_by(circuit.changers.size, i => TapRow(circuit, solved, i)),
@@ -112,12 +114,12 @@ fn TapRow.new(circuit: Network, solved: Flow, i: Int) -> TapRow {
 }
 
 fn InverterRow.new(circuit: Network, solved: Flow, i: Int) -> InverterRow {
-  dispatch.Output { mw, mvar, hold, given_up_mw: _ } = solved.outputs[i]
+  dispatch.Output { mw, mvar, hold, given_up_mw } = solved.outputs[i]
   amps = solved.inverter_amps(circuit, i)
-  InverterRow { name: circuit.inverters[i].name, mw, mvar, amps, hold }
+  InverterRow { name: circuit.inverters[i].name, mw, given_up_mw, mvar, amps, hold }
 }
 
-pub fn Report.text(self) -> Text {
+pub fn Report.text(self, shows_given_up: Bool) -> Text {
   verdict = if @offered { "offered" } else { "not offered ({listed(@limits)})" }
   var text = "{fixed(@request_mvar, 3)} Mvar at {@sun_percent}% sun: {verdict}\n"
   for row in @hunting {
@@ -125,20 +127,24 @@ pub fn Report.text(self) -> Text {
     text += "The tap of {listed([row.name])} repeats: {steps}\n"
   }
 
-  if @solution is some(solution) { text += solution.text() }
+  if @solution is some(solution) { text += solution.text(shows_given_up) }
   text + layout.disconnected_note(@disconnected)
 }
 
-fn Solution.text(self) -> Text {
+fn Solution.text(self, shows_given_up: Bool) -> Text {
   "To the grid: {fixed(@export_mw, 3)} MW, {fixed(@export_mvar, 3)} Mvar\n"
     + "Losses: {fixed(@loss_kw, 1)} kW, {fixed(@loss_kvar, 1)} kvar\n"
+    + (if shows_given_up { "Given up: {fixed(@given_up_mw, 3)} MW\n" } else { "" })
     + section(["Bus", "kV", "pu", "Degrees"], @buses.map(row => row.cells()))
     + section(
       ["Branch", "A from", "A to", "Loading", "kW lost", "kvar lost"],
       @branches.map(row => row.cells()),
     )
     + section(["Tap", "Position"], @taps.map(row => row.cells()))
-    + section(["Inverter", "MW", "Mvar", "A"], @inverters.map(row => row.cells()))
+    + section(
+      ["Inverter", "MW"] + cell_if(shows_given_up, "Given up") + ["Mvar", "A"],
+      @inverters.map(row => row.cells(shows_given_up)),
+    )
 }
 
 fn BusRow.cells(self) -> List<Text> { [@name, fixed(@kv, 3), fixed(@pu, 4), fixed(@degrees, 2)] }
@@ -159,8 +165,10 @@ fn TapRow.cells(self) -> List<Text> {
   [@name, "{@position}", if @at_end_of_range { "at the end of its range" } else { "" }]
 }
 
-fn InverterRow.cells(self) -> List<Text> {
-  [@name, fixed(@mw, 3), fixed(@mvar, 3), fixed(@amps, 1), remark(@hold)]
+fn InverterRow.cells(self, shows_given_up: Bool) -> List<Text> {
+  [@name, fixed(@mw, 3)]
+    + cell_if(shows_given_up, fixed(@given_up_mw, 3))
+    + [fixed(@mvar, 3), fixed(@amps, 1), remark(@hold)]
 }
 
 table remark(hold: Hold?) -> Str {

@@ -1,7 +1,7 @@
 // The report on the reactive power that's offered at each level of sunshine.
 import json { Json }
 import ./capability { Capability, Edge }
-import ./layout { fixed, listed, section }
+import ./layout { cell_if, fixed, listed, section }
 import ./network { Network }
 import ./point
 
@@ -11,7 +11,7 @@ const limits_shown = 4
 pub data Report is Json { levels: List<Level>, disconnected: List<Text> }
 pub data Level { sun_percent: F64, ranges: List<Range>, obstacles: List<Text> }
 pub data Range { from: End, to: End }
-pub data End { mvar: F64, export_mw: F64, loss_kw: F64, limits: List<Text> }
+pub data End { mvar: F64, export_mw: F64, given_up_mw: F64, loss_kw: F64, limits: List<Text> }
 
 pub fn Report.new(circuit: Network, levels: [Capability]) -> Report {
   Report { levels: levels.map(level => Level(level)), disconnected: circuit.disconnected }
@@ -29,33 +29,39 @@ fn End.new(edge: Edge) -> End {
   End {
     mvar: point.to_mvar(edge.kvar),
     export_mw: edge.export_mw,
+    given_up_mw: edge.given_up_mw,
     loss_kw: 1000.0 * edge.loss_mw,
     limits: edge.limits.map(limit => limit.describe()),
   }
 }
 
-pub fn Report.text(self) -> Text {
-  headings: List<Text> = ["Sun", "", "Mvar", "MW", "kW lost"]
-  section(headings, @levels.flat_map(level => level.rows()), remarks: "Limited by")
+pub fn Report.text(self, shows_given_up: Bool) -> Text {
+  headings: List<Text> =
+    ["Sun", "", "Mvar", "MW"] + cell_if(shows_given_up, "Given up") + ["kW lost"]
+  section(headings, @levels.flat_map(level => level.rows(shows_given_up)), remarks: "Limited by")
     + layout.disconnected_note(@disconnected)
 }
 
-fn Level.rows(self) -> List<List<Text>> {
+fn Level.rows(self, shows_given_up: Bool) -> List<List<Text>> {
   sun = "{@sun_percent}%"
-  if @ranges.is_empty() { return [[sun, "", "none", "", "", summary(@obstacles)]] }
+  if @ranges.is_empty() {
+    return [[sun, "", "none", ""] + cell_if(shows_given_up, "") + ["", summary(@obstacles)]]
+  }
 
   var rows = List<List<Text>>()
   for range in @ranges {
-    rows.push(range.from.cells("from"))
-    rows.push(range.to.cells("to"))
+    rows.push(range.from.cells("from", shows_given_up))
+    rows.push(range.to.cells("to", shows_given_up))
   }
 
   rows[0][0] = sun
   rows
 }
 
-fn End.cells(self, side: Str) -> List<Text> {
-  ["", side, fixed(@mvar, 3), fixed(@export_mw, 3), fixed(@loss_kw, 1), summary(@limits)]
+fn End.cells(self, side: Str, shows_given_up: Bool) -> List<Text> {
+  ["", side, fixed(@mvar, 3), fixed(@export_mw, 3)]
+    + cell_if(shows_given_up, fixed(@given_up_mw, 3))
+    + [fixed(@loss_kw, 1), summary(@limits)]
 }
 
 fn summary(limits: [Text]) -> Text {
