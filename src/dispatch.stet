@@ -1,6 +1,6 @@
 // What each inverter delivers. The plant controller asks them all for the same fraction of their
 // rating as reactive power. One that runs out is held at its limit, and the others make up the
-// rest.
+// rest. MW are given up only to a ceiling, or under reactive priority once they have all run out.
 import ./farm { Inverter }
 
 // A percentage of full sun.
@@ -123,6 +123,81 @@ pub fn share(
   rooms = inverters.map(inverter => headroom_under(inverter, sun, ceiling, direction))
   fraction = direction.sign * fraction_for(inverters, rooms, total_mvar.abs())
   inverters.map(inverter => output(inverter, sun, fraction, ceiling))
+}
+
+// The most reactive power that an inverter has, if it gives up all the MW that it must.
+pub fn utmost(inverter: Inverter, sun: Sunshine, direction: Direction) -> Headroom {
+  headroom(inverter, sun, 0.0, direction)
+}
+
+pub fn total_utmost(inverters: [Inverter], sun: Sunshine, direction: Direction) -> F64 {
+  inverters.sum(inverter => utmost(inverter, sun, direction).mvar)
+}
+
+// What an inverter that has run out delivers when it's raised to `fraction` of its rating.
+fn raised_output(
+  inverter: Inverter,
+  sun: Sunshine,
+  direction: Direction,
+  fraction: F64,
+  ceiling: Ceiling,
+) -> Output {
+  held = output(inverter, sun, direction.sign, ceiling)
+  wanted = fraction * inverter.mva
+  if wanted < held.mvar.abs() { return held }
+
+  most = utmost(inverter, sun, direction)
+  (mvar, hold) = if wanted < most.mvar { (wanted, Hold.rating) } else { (most.mvar, most.hold) }
+
+  // A rating leaves room for MW beside Mvar, just as it does for Mvar beside MW.
+  mw = if mvar > held.mvar.abs() { min(held.mw, spare_mvar(inverter.mva, mvar)) } else { held.mw }
+  given_up_mw = active_mw(inverter, sun, no_ceiling) - mw
+  Output { mw, mvar: direction.signed(mvar), hold, given_up_mw }
+}
+
+// Shares `mvar` in one direction, and gives up MW for what their spare room can't hold. If that's
+// still too little, they're all at their utmost.
+pub fn share_with_priority(
+  inverters: [Inverter],
+  sun: Sunshine,
+  direction: Direction,
+  mvar: F64,
+  ceiling: Ceiling = no_ceiling,
+) -> List<Output> {
+  if mvar < total_headroom(inverters, sun, direction, ceiling) {
+    return share(inverters, sun, direction.signed(mvar), ceiling)
+  }
+
+  fraction = raised_fraction(inverters, sun, direction, mvar, ceiling)
+  inverters.map(inverter => raised_output(inverter, sun, direction, fraction, ceiling))
+}
+
+// Inverters join in as well as drop out as this fraction rises, so it's found by bisection.
+fn raised_fraction(
+  inverters: [Inverter],
+  sun: Sunshine,
+  direction: Direction,
+  mvar: F64,
+  ceiling: Ceiling,
+) -> F64 {
+  if mvar >= total_utmost(inverters, sun, direction) { return 1.0 }
+
+  spans = inverters.map(
+    each => (
+      F64(each.mva),
+      headroom_under(each, sun, ceiling, direction),
+      utmost(each, sun, direction).mvar,
+    )
+  )
+
+  var low = 0.0, high = 1.0
+  while high - low > F64.epsilon() {
+    middle = (low + high) / 2.0
+    raised = spans.sum(((mva, least, most)) => max(least, min(middle * mva, most)))
+    if raised < mvar { low = middle } else { high = middle }
+  }
+
+  high
 }
 
 // The ceiling under which the inverters make `total_mw`, given what they deliver without one.

@@ -67,3 +67,60 @@ test "the ceiling for a total makes that total, or all that the sun gives" (
 
   expect made_mw.is_near(min(total_mw, unlimited.sum(each => each.mw)), 1e-9)
 }
+
+// Under priority, in full sun: each inverter's MW, Mvar and hold.
+fn raised(fleet: [Inverter], direction: Direction, mvar: F64) -> List<(F64, F64, Hold?)> {
+  share_with_priority(fleet, 100.0, direction, mvar)
+    .map(each => (each.mw.round_to(9), each.mvar.round_to(9), each.hold))
+}
+
+test "priority uses spare room first, and then raises those that their rating holds" {
+  fleet = [unit(5.0, 6.0), Inverter { ..unit(10.0, 10.0), max_supply_mvar: 2.8 }, unit(5.0, 3.0)]
+  expect share_with_priority(fleet, 100.0, :supply, 3.9) == share(fleet, 100.0, 3.9)
+  expect raised(fleet, :supply, 9.8)
+    == [(4.0, 3.0, :rating), (9.6, 2.8, :reactive_limit), (3.0, 4.0, :rating)]
+  expect raised(fleet, :absorb, 13.0)
+    == [(4.0, -3.0, :rating), (8.0, -6.0, :rating), (3.0, -4.0, :rating)]
+  expect raised(fleet, :supply, each(12.8, 13.0))
+    == [(0.0, 5.0, :rating), (9.6, 2.8, :reactive_limit), (0.0, 5.0, :rating)]
+}
+
+test "a Mvar limit holds a raised inverter only if it's below the rating" {
+  fleet = [0.0, 3.0, 5.0, 6.0].map(most => Inverter { ..unit(5.0, 4.0), max_absorb_mvar: most })
+  expect raised(fleet, :absorb, 99.0) == [
+    (4.0, 0.0, :reactive_limit),
+    (4.0, -3.0, :reactive_limit),
+    (0.0, -5.0, :rating),
+    (0.0, -5.0, :rating),
+  ]
+}
+
+test "priority doesn't wake an inverter" {
+  sleeper = Inverter { ..unit(5.0, 4.0), reactive_at_night: false }
+  expect share_with_priority([sleeper], 0.0, each(Direction.all), 1.0)
+    == [Output { mw: 0.0, mvar: 0.0, hold: :asleep }]
+}
+
+test "under priority the shares add up too, and no more MW go than a rating or the ceiling takes" (
+  sizes: List<(Tenths, Tenths, Tenths)>,
+  request: u8,
+  percent: Tenths,
+) {
+  fleet = sizes.map(((mva, mw, most)) => Inverter {
+    ..unit(F64(mva) / 10.0, F64(mw) / 10.0),
+    max_absorb_mvar: F64(most) / 10.0,
+  })
+
+  (wanted, ceiling) = (F64(request) / 8.0, F64(percent) / 100.0)
+  available = sizes.sum(((mva, _, most)) => F64(min(mva, most)) / 10.0)
+  outputs = share_with_priority(fleet, 100.0, :absorb, wanted, ceiling)
+  expect outputs.sum(each => each.mvar).is_near(-min(wanted, available), 1e-9)
+
+  for i, inverter in fleet {
+    beside_mvar = (inverter.mva.powi(2) - outputs[i].mvar.powi(2)).sqrt()
+    expect outputs[i].mw.is_near(
+      min(min(inverter.peak_mw, ceiling * inverter.mva), beside_mvar),
+      1e-9,
+    )
+  }
+}
