@@ -125,6 +125,21 @@ pub fn share(
   inverters.map(inverter => output(inverter, sun, fraction, ceiling))
 }
 
+// Whether no inverter has spare room left in this direction, beside the MW that it's making.
+pub fn have_run_out(
+  inverters: [Inverter],
+  outputs: [Output],
+  sun: Sunshine,
+  direction: Direction,
+) -> Bool {
+  for i, inverter in inverters {
+    room = headroom(inverter, sun, outputs[i].mw, direction)
+    if outputs[i].mvar != direction.signed(room.mvar) { return false }
+  }
+
+  true
+}
+
 // The most reactive power that an inverter has, if it gives up all the MW that it must.
 pub fn utmost(inverter: Inverter, sun: Sunshine, direction: Direction) -> Headroom {
   headroom(inverter, sun, 0.0, direction)

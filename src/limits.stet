@@ -130,7 +130,12 @@ pub fn exhaustion(
 
   var found = List<Limit>()
   for i, inverter in circuit.inverters {
-    room = dispatch.headroom(inverter, sun, solved.outputs[i].mw, direction)
+    room = if circuit.has_reactive_priority {
+      dispatch.utmost(inverter, sun, direction)
+    } else {
+      dispatch.headroom(inverter, sun, solved.outputs[i].mw, direction)
+    }
+
     found.push_unique(:inverters_held(direction, room.hold))
   }
 

@@ -32,6 +32,7 @@ pub data Source { bus: Int, voltage: Complex, admittance: Complex? }
 pub type Network {
   pub readonly source: Source,
   pub readonly max_export_mw: F64?,
+  pub readonly has_reactive_priority: Bool,
   pub readonly buses: List<Bus>,
   pub readonly branches: List<Branch>,
   pub readonly outward: List<Int>,  // The indexes of the branches, nearest to the grid first.
@@ -74,7 +75,7 @@ spec fn Network.has_inverters_of(self, site: Farm) -> Bool {
     and every i, inverter in @inverters { is_named(@buses, @inverter_buses[i], inverter.bus) }
 }
 
-pub fn Network.new(listed: Farm) -> Network {
+pub fn Network.new(listed: Farm, has_reactive_priority: Bool = false) -> Network {
   // The circuit is the live equipment and nothing else, wired and bounded as it's listed.
   spec site = live.live_part(listed)
   claim if succeeds {
@@ -128,10 +129,11 @@ pub fn Network.new(listed: Farm) -> Network {
     branches,
     changers,
     inverters,
+    has_reactive_priority,
   }
 }
 
-pub fn Network.may_give_up_mw(self) -> Bool { @max_export_mw is not none }
+pub fn Network.may_give_up_mw(self) -> Bool { @max_export_mw is not none or @has_reactive_priority }
 
 fn index_of(indexes: Map<Name, Int>, bus: Name) -> Int {
   indexes.get(bus) else panic("live equipment is on a live bus")

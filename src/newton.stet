@@ -2,7 +2,7 @@
 // reactive power of the inverters. The equations are each bus's balance of power, and the request.
 import math
 import ./complex { Complex }
-import ./dispatch { Ceiling, Sunshine }
+import ./dispatch { Ceiling, Output, Sunshine }
 import ./flow { Flow }
 import ./network { Network }
 import ./sparse { Block }
@@ -57,15 +57,22 @@ pub fn solve(
     added_mvar = next_mvar - total_mvar
     total_mvar = next_mvar
 
-    has_stopped = added_mvar.abs() <= final_step_mvar
-    for bus in 0..voltages.size {
-      // Changing the magnitude and the angle separately holds up far better on a weak grid than
-      // adding the step does.
-      change = (step.to_balance[bus] + step.per_mvar[bus] * added_mvar) / voltages[bus]
-      if not (change.re > -1.0 and change.im.abs() < math.pi) { return none }
-      voltages[bus] *= Complex.polar(1.0 + change.re, change.im)
-      if change.magnitude() > final_step_pu { has_stopped = false }
-    }
+    has_stopped =
+      (try step.apply(edit voltages, added_mvar)) and added_mvar.abs() <= final_step_mvar
+  }
+
+  none
+}
+
+// Finds the flow in which the inverters deliver these outputs, whatever reaches the grid.
+pub fn solve_fixed(circuit: Network, positions: [Int], outputs: List<Output>) -> Flow? {
+  var voltages = try unloaded_voltages(circuit, positions), has_stopped = false
+  for _ in 0..max_iterations {
+    guess = Flow(circuit, positions, voltages, outputs)
+    if has_stopped and guess.is_converged() { return guess }
+
+    step = try newton_step(circuit, guess, guess.export.im)
+    has_stopped = try step.apply(edit voltages, added_mvar: 0.0)
   }
 
   none
@@ -124,6 +131,21 @@ type Step {
   to_balance: List<Complex>,  // The voltage changes that clear the mismatches.
   per_mvar: List<Complex>,    // The further changes for each Mvar that the inverters add.
   wanted_mvar: F64,           // What they would have to add to meet the request.
+}
+
+// Returns whether the voltages have stopped moving, or none if they have run away.
+fn Step.apply(self, edit voltages: List<Complex>, added_mvar: F64) -> Bool? {
+  var has_stopped = true
+  for bus in 0..voltages.size {
+    // Changing the magnitude and the angle separately holds up far better on a weak grid than
+    // adding the step does.
+    change = (@to_balance[bus] + @per_mvar[bus] * added_mvar) / voltages[bus]
+    if not (change.re > -1.0 and change.im.abs() < math.pi) { return none }
+    voltages[bus] *= Complex.polar(1.0 + change.re, change.im)
+    if change.magnitude() > final_step_pu { has_stopped = false }
+  }
+
+  has_stopped
 }
 
 fn newton_step(circuit: Network, guess: Flow, request_mvar: F64) -> Step? {
