@@ -16,6 +16,7 @@ import ./range_report
 data Options {
   grid_voltage: farm.PerUnit?,    // use this grid voltage in place of the file's
   max_export: farm.NonNegative?,  // use this export limit in place of the file's
+  reactive_priority: Bool,        // let inverters give up MW to meet the request
   as_json: Bool,                  // print JSON, for other programs
   command: Command,
 }
@@ -38,6 +39,7 @@ data Range {
 Options is cli.Cli {
   grid_voltage as "--grid-voltage PU",
   max_export as "--max-export MW",
+  reactive_priority as "--reactive-priority",
   as_json as "--json",
   command as "COMMAND"
 }
@@ -58,7 +60,7 @@ fn load(file: cli.FileOrDash, options: Options) -> Network {
   var site = farm.parse(io.reader_or_stdin(file.path()).read_all())
   if options.grid_voltage is some(voltage) { site.grid.voltage_pu = voltage }
   if options.max_export is some(mw) { site.grid.max_export_mw = mw }
-  Network(site)
+  Network(site, options.reactive_priority)
 }
 
 fn Range.levels(self) -> List<Sunshine> {

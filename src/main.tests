@@ -249,3 +249,144 @@ test "JSON always has the MW that are given up" with scenarios {
     }
   })
 }
+
+// With no cables, nothing is lost.
+const one_bus_json = """
+  \{"frequency_hz": 50, "grid": \{"bus": "grid"}, "buses": [\{"name": "grid", "kv": 33}],
+   "inverters": [
+     \{"name": "a", "bus": "grid", "mva": 5, "peak_mw": 6},
+     \{"name": "b", "bus": "grid", "mva": 10, "peak_mw": 10, "max_supply_mvar": 2.8},
+     \{"name": "c", "bus": "grid", "mva": 5, "peak_mw": 3}]}
+  """
+
+test "--reactive-priority gives up MW to meet the request" with scenarios {
+  with_tool(() => {
+    stdout = """
+      9.800 Mvar at 100% sun: offered
+      To the grid: 16.600 MW, 9.800 Mvar
+      Losses: 0.0 kW, 0.0 kvar
+      Given up: 1.400 MW
+
+      Bus       kV      pu  Degrees
+      grid  33.000  1.0000     0.00
+
+      Inverter     MW  Given up   Mvar      A
+      a         4.000     1.000  3.000   87.5  held at its rating
+      b         9.600     0.400  2.800  175.0  held at its Mvar limit
+      c         3.000     0.000  4.000   87.5  held at its rating
+
+      """
+    expect run_command("solve - --mvar 9.8 --reactive-priority", input: one_bus_json)
+      == CommandResult { stdout }
+  })
+}
+
+test "a request beyond priority is refused with every inverter at its utmost" with scenarios {
+  with_tool(() => {
+    stdout = """
+      13.000 Mvar at 100% sun: not offered (inverter ratings, inverter Mvar limits)
+      To the grid: 9.600 MW, 12.800 Mvar
+      Losses: 0.0 kW, 0.0 kvar
+      Given up: 8.400 MW
+
+      Bus       kV      pu  Degrees
+      grid  33.000  1.0000     0.00
+
+      Inverter     MW  Given up   Mvar      A
+      a         0.000     5.000  5.000   87.5  held at its rating
+      b         9.600     0.400  2.800  175.0  held at its Mvar limit
+      c         0.000     3.000  5.000   87.5  held at its rating
+
+      """
+    expect run_command("solve - --mvar 13 --reactive-priority", input: one_bus_json)
+      == CommandResult { stdout, exit_code: 1 }
+  })
+}
+
+test "MW that one inverter gives up for Mvar are made up by another, to the limit" with scenarios {
+  with_tool(() => {
+    stdout = """
+      10.300 Mvar at 100% sun: offered
+      To the grid: 16.100 MW, 10.300 Mvar
+      Losses: 0.0 kW, 0.0 kvar
+      Given up: 1.900 MW
+
+      Bus       kV      pu  Degrees
+      grid  33.000  1.0000     0.00
+
+      Inverter     MW  Given up   Mvar      A
+      a         3.571     1.429  3.500   87.5  held at its rating
+      b         9.529     0.471  2.800  173.8  held at its Mvar limit
+      c         3.000     0.000  4.000   87.5  held at its rating
+
+      """
+    input = one_bus_json.replace(`{"bus": "grid"}`, `{"bus": "grid", "max_export_mw": 10}`)
+    expect run_command("solve - --mvar 10.3 --max-export 16.1 --reactive-priority", input)
+      == CommandResult { stdout }
+  })
+}
+
+test "range takes a limit and priority together" with scenarios {
+  with_tool(() => {
+    stdout = """
+
+      Sun            Mvar      MW  Given up  kW lost  Limited by
+      100%  from  -13.672  13.184     3.631    184.8  inverter Mvar limits
+              to   10.915  13.185     3.631    184.1  inverter Mvar limits
+
+      Disconnected: spare
+
+      100% ···░████████████████████████████████████████████████░········
+           ┬─────────┬─────────┬─────────┬─────────┬─────────┬─────────┬
+          -15       -10       -5         0         5        10        15 Mvar
+           absorbing       █ offered   ░ partly offered        supplying
+
+      """
+    expect run_command(
+      "range oversized.json --sun 100 --max-export 16 --grid-voltage 0.97 --reactive-priority"
+    ) == CommandResult { stdout }
+  })
+}
+
+test "MW aren't given up to relieve a current" with scenarios {
+  with_tool(() => {
+    stdout = """
+      -6.000 Mvar at 100% sun: not offered (current in feeder)
+      To the grid: 16.711 MW, -6.000 Mvar
+      Losses: 181.9 kW, 1271.6 kvar
+      Given up: 0.107 MW
+
+      Bus             kV      pu  Degrees
+      grid       130.990  0.9923     1.66
+      collector   32.858  0.9957     6.26
+      field       33.103  1.0031     6.66
+
+      Branch  A from   A to  Loading  kW lost  kvar lost
+      main      78.3  305.2    71.6%     67.8     1500.3
+      feeder   243.5  244.2   106.2%    114.2     -228.8
+
+      Tap   Position
+      main        -2
+
+      Inverter     MW  Given up    Mvar      A
+      east      7.939     0.061  -0.988  139.5  held at its rating
+      west      5.954     0.046  -0.741  104.6  held at its rating
+      shaded    3.000     0.000  -3.000   74.5  held at its Mvar limit
+
+      Disconnected: spare
+
+      """
+    input = oversized_json
+      .replace(`, "max_export_mw": 14`, "")
+      .replace(`"max_amps": 300`, `"max_amps": 230`)
+    expect run_command("solve - --mvar -6 --reactive-priority", input)
+      == CommandResult { stdout, exit_code: 1 }
+  })
+}
+
+test "priority shows what's given up, even if that's nothing" with scenarios {
+  with_tool(() => {
+    expect run_command("solve meadow.json --reactive-priority").stdout.lines()[3]
+      == "Given up: 0.000 MW"
+  })
+}

@@ -143,8 +143,10 @@ fn Handicap.inverter(self, name: Str) -> farm.Inverter {
 test "when a request is missed, every inverter is held, by just the limits that are named" {
   var site = samples.one_cable(0.1, 0.2)
   site.inverters = [each(Handicap.all).inverter("a"), each(Handicap.all).inverter("b")]
-  :refused(solved, named) = operate(Network(site), each(0.0, 100.0), each(-2500, 2500))
-    else panic("it's more than their ratings")
+  site.grid.max_export_mw = each(none, 1.0)
+  circuit = Network(site, has_reactive_priority: each(false, true))
+  :refused(solved, named) =
+    operate(circuit, each(0.0, 100.0), each(-2500, 2500)) else panic("it's more than their ratings")
 
   blamed = named.filter_map(limit => if limit is :inverters_held(_, hold) { hold } else { none })
   expect solved.outputs.all(output => output.hold is not none)
