@@ -9,96 +9,96 @@ import ./search { Sample }
 // Half a kW, or half a kvar.
 const tolerance = 0.0005
 
+// What stays the same while the controller settles.
+type Plant { circuit: read Network, positions: [Int], sun: Sunshine, request_mvar: F64 }
+
+// Where the Mvar come from: spare room that follows the request, or a total that has priority.
+type Mode = spare_room | priority(Direction, total_mvar: F64)
+
 // Finds the flow that keeps the export limit and delivers `request_mvar`, or else the one in which
 // the inverters have all run out. Returns none if it doesn't converge. The same taps always give
 // the same answer.
 pub fn settle(circuit: Network, positions: [Int], sun: Sunshine, request_mvar: F64) -> Flow? {
-  with_spare_room = within_limit(circuit, positions, sun, :at_grid(request_mvar))
+  plant = Plant { circuit, positions, sun, request_mvar }
+  with_spare_room = plant.within_limit(:spare_room)
   if not circuit.has_reactive_priority { return with_spare_room }
 
-  // A weak grid may collapse for want of the Mvar that the inverters have no room to supply.
-  solved = with_spare_room else return raised(circuit, positions, sun, request_mvar, :supply, none)
-  shortfall = request_mvar - solved.export.im
-  direction = dispatch.direction_of(shortfall)
-  if shortfall.abs() <= search.precision
-      or not dispatch.have_run_out(circuit.inverters, solved.outputs, sun, direction) {
-    return solved
-  }
-
-  spare_mvar = direction.sign * solved.outputs.sum(output => output.mvar)
-  raised(circuit, positions, sun, request_mvar, direction, Sample {
-    at: spare_mvar,
-    error: -shortfall.abs(),
-  })
+  solved = with_spare_room else return plant.raised_from_collapse()
+  direction = dispatch.direction_of(request_mvar - solved.export.im)
+  is_short = plant.surplus(solved, direction) < -search.precision
+    and dispatch.have_run_out(circuit.inverters, solved.outputs, sun, direction)
+  if is_short { plant.raised_from(solved, direction) } else { solved }
 }
 
-// Gives up just enough MW to meet the request, or else puts every inverter at its utmost. `spare`
-// is how far their spare room went, if that converged.
-fn raised(
-  circuit: Network,
-  positions: [Int],
-  sun: Sunshine,
-  request_mvar: F64,
-  direction: Direction,
-  spare: Sample?,
-) -> Flow? {
-  most_mvar = dispatch.total_utmost(circuit.inverters, sun, direction)
-  utmost = within_limit(circuit, positions, sun, :at_inverters(direction, most_mvar))
-  at_utmost = utmost.map(solved => direction.sign * (solved.export.im - request_mvar))
-  found = try search.first_root(spare?.at else 0.0, most_mvar, spare?.error, at_utmost, mvar => {
-    solved = try within_limit(circuit, positions, sun, :at_inverters(direction, mvar))
-    direction.sign * (solved.export.im - request_mvar)
-  })
-
-  if found.error.abs() <= tolerance {
-    return within_limit(circuit, positions, sun, :at_inverters(direction, found.at))
-  }
-
-  if (try at_utmost) < 0.0 { utmost } else { none }
+// The Mvar that reach the grid beyond the request, in this direction.
+fn Plant.surplus(self, solved: Flow, direction: Direction) -> F64 {
+  direction.sign * (solved.export.im - @request_mvar)
 }
 
-// The Mvar that are kept up while the ceiling moves. At the grid they come from spare room alone.
-// At the inverters they have priority.
-type Aim = at_grid(mvar: F64) | at_inverters(Direction, mvar: F64)
+fn Plant.surplus_at(self, direction: Direction, total_mvar: F64) -> F64? {
+  @surplus(try @within_limit(:priority(direction, total_mvar)), direction)
+}
+
+fn Plant.utmost_mvar(self, direction: Direction) -> F64 {
+  dispatch.total_utmost(@circuit.inverters, @sun, direction)
+}
+
+// Gives up just enough MW to meet the request, from a flow in which the spare room has run out.
+fn Plant.raised_from(self, spent: Flow, direction: Direction) -> Flow? {
+  spare_mvar = direction.sign * spent.outputs.sum(output => output.mvar)
+  start = Sample { at: spare_mvar, error: @surplus(spent, direction) }
+  found = search.first_root(start, @utmost_mvar(direction), mvar => @surplus_at(direction, mvar))
+  @met_or_utmost(direction, try found)
+}
+
+// A weak grid may collapse for want of Mvar that the inverters have no room to supply. Then the
+// search comes down from their utmost.
+fn Plant.raised_from_collapse(self) -> Flow? {
+  most_mvar = @utmost_mvar(:supply)
+  at_utmost = @surplus_at(:supply, most_mvar)
+  found = search.root(0.0, most_mvar, at_utmost, mvar => @surplus_at(:supply, mvar))
+  @met_or_utmost(:supply, try found)
+}
+
+fn Plant.met_or_utmost(self, direction: Direction, found: Sample) -> Flow? {
+  if found.error.abs() <= tolerance { return @within_limit(:priority(direction, found.at)) }
+
+  // If the utmost isn't too little, the request lies in a collapse on the way there.
+  utmost = try @within_limit(:priority(direction, @utmost_mvar(direction)))
+  if @surplus(utmost, direction) < 0.0 { utmost } else { none }
+}
 
 // The flow under the highest ceiling that keeps the export limit.
-fn within_limit(circuit: Network, positions: [Int], sun: Sunshine, aim: Aim) -> Flow? {
-  unlimited = under_ceiling(circuit, positions, sun, aim, dispatch.no_ceiling)
-  limit_mw = circuit.max_export_mw else return unlimited
+fn Plant.within_limit(self, mode: Mode) -> Flow? {
+  unlimited = @under_ceiling(mode, dispatch.no_ceiling)
+  limit_mw = @circuit.max_export_mw else return unlimited
   excess_mw = unlimited.map(solved => solved.export.re - limit_mw)
   if excess_mw is some(excess) and excess <= search.precision { return unlimited }
 
-  outputs = match aim {
-    :at_grid(_) => dispatch.share(circuit.inverters, sun, 0.0)
-    :at_inverters(direction, mvar) =>
-      dispatch.share_with_priority(circuit.inverters, sun, direction, mvar)
+  inverters = @circuit.inverters
+  outputs = match mode {
+    :spare_room => dispatch.share(inverters, @sun, 0.0)
+    :priority(direction, mvar) => dispatch.share_with_priority(inverters, @sun, direction, mvar)
   }
 
   // A weak grid may collapse under all those MW, and still take the limit. Losses are never
   // negative, so the inverters make at least that.
   most_mw = outputs.sum(output => output.mw)
-  found = try search.first_root(min(limit_mw, most_mw), most_mw, none, excess_mw, total_mw => {
-    ceiling = dispatch.ceiling_for(circuit.inverters, outputs, total_mw)
-    (try under_ceiling(circuit, positions, sun, aim, ceiling)).export.re - limit_mw
+  found = try search.root(min(limit_mw, most_mw), most_mw, excess_mw, total_mw => {
+    solved = try @under_ceiling(mode, dispatch.ceiling_for(inverters, outputs, total_mw))
+    solved.export.re - limit_mw
   })
 
-  ceiling = dispatch.ceiling_for(circuit.inverters, outputs, found.at)
-  solved = try under_ceiling(circuit, positions, sun, aim, ceiling)
+  solved = try @under_ceiling(mode, dispatch.ceiling_for(inverters, outputs, found.at))
   if (solved.export.re - limit_mw).abs() <= tolerance { solved } else { none }
 }
 
-fn under_ceiling(
-  circuit: Network,
-  positions: [Int],
-  sun: Sunshine,
-  aim: Aim,
-  ceiling: Ceiling,
-) -> Flow? {
-  match aim {
-    :at_grid(mvar) => newton.solve(circuit, positions, sun, mvar, ceiling)
-    :at_inverters(direction, mvar) => {
-      outputs = dispatch.share_with_priority(circuit.inverters, sun, direction, mvar, ceiling)
-      newton.solve_fixed(circuit, positions, outputs)
+fn Plant.under_ceiling(self, mode: Mode, ceiling: Ceiling) -> Flow? {
+  match mode {
+    :spare_room => newton.solve(@circuit, @positions, @sun, @request_mvar, ceiling)
+    :priority(direction, mvar) => {
+      outputs = dispatch.share_with_priority(@circuit.inverters, @sun, direction, mvar, ceiling)
+      newton.solve_fixed(@circuit, @positions, outputs)
     }
   }
 }

@@ -2,6 +2,7 @@ import random
 import ./circuit_laws { Answer }
 import ./complex { Complex }
 import ./farm { Farm }
+import ./plain_solver
 import ./samples
 
 fn limited(take site: Farm, limit_mw: F64) -> Farm {
@@ -131,4 +132,106 @@ test "on any farm, priority changes nothing until the spare room has run out" (s
   if without.outputs.any(each => each.hold is none) {
     expect solved(with_priority(site), sun, request) == without
   }
+}
+
+// What the controller tells every inverter, as fractions of its rating.
+data Orders { ceiling: F64, sign: F64, shared: F64, raised: F64 }
+
+// A plain model of an inverter's MW and Mvar, which shares no code with the dispatch.
+fn Orders.power(self, inverter: farm.Inverter, sun: Sunshine) -> Complex {
+  if sun == 0.0 and not inverter.reactive_at_night { return complex.zero }
+  mva = inverter.mva
+  mw = min(sunshine_mw(inverter, sun), @ceiling * mva)
+  listed = (if @sign > 0.0 { inverter.max_supply_mvar } else { inverter.max_absorb_mvar }) else mva
+  from_spare_room = min(@shared * mva, (mva * mva - mw * mw).sqrt())
+  mvar = min(max(from_spare_room, @raised * mva), listed)
+  Complex(min(mw, (mva * mva - mvar * mvar).sqrt()), @sign * mvar)
+}
+
+fn Orders.answer(self, site: Farm, sun: Sunshine) -> Answer? {
+  circuit = Network(site)
+  outputs = Map.of(circuit.inverters, each => ("{each.name}", @power(each, sun)))
+  plain_solver.solve(site, circuit.buses.map(bus => "{bus.name}"), outputs)
+}
+
+fn random_orders(edit rng: random.Rng, has_priority: Bool) -> Orders {
+  is_raised = has_priority and rng.below(4) > 0
+  Orders {
+    ceiling: if rng.below(3) == 0 { 1.0 } else { 1.0 - rng.float().powi(3) },
+    sign: if rng.below(2) == 0 { 1.0 } else { -1.0 },
+    shared: if is_raised { 1.0 } else { rng.float() },
+    raised: if is_raised { 1.0 - rng.float().powi(2) } else { 0.0 },
+  }
+}
+
+// The orders that would explain a flow. There's a ceiling only if the export is at its limit.
+fn orders_behind(circuit: Network, sun: Sunshine, result: Flow) -> Orders {
+  sign = if result.outputs.any(each => each.mvar < 0.0) { -1.0 } else { 1.0 }
+  var orders = Orders { ceiling: 0.0, sign, shared: 0.0, raised: 0.0 }
+  for i, inverter in circuit.inverters {
+    orders.ceiling = max(orders.ceiling, result.outputs[i].mw / inverter.mva)
+    orders.shared = max(orders.shared, result.outputs[i].mvar.abs() / inverter.mva)
+  }
+
+  if not (circuit.max_export_mw is some(limit_mw) and result.export.re.is_near(limit_mw, 1e-6)) {
+    orders.ceiling = 1.0
+  }
+
+  if not circuit.has_reactive_priority or result.outputs.any(each => each.hold is none) {
+    return orders
+  }
+
+  for i, inverter in circuit.inverters {
+    if result.outputs[i].mw < orders.power(inverter, sun).re - 1e-12 {
+      orders.raised = max(orders.raised, result.outputs[i].mvar.abs() / inverter.mva)
+    }
+  }
+
+  orders
+}
+
+// Gives a farm some orders, and asks the controller for the export that the plain solver finds.
+fn expect_orders_recovered(edit rng: random.Rng) {
+  var site = samples.weak_farm(edit rng)
+  if rng.below(2) == 0 {
+    site.grid.short_circuit_mva = samples.between(edit rng, 150.0, 900.0)
+  }
+
+  samples.oversize(edit site, edit rng)
+  (sun, has_priority) = (F64(25 * rng.below(5)), rng.below(3) > 0)
+  orders = random_orders(edit rng, has_priority)
+  expected = orders.answer(site, sun) else return
+
+  // A collapse can be near once a voltage is far from nominal.
+  if expected.voltages_pu.any((_, voltage) => not (0.8 < voltage.magnitude() < 1.2)) { return }
+  if expected.export.re < 0.0 { return }
+
+  site.grid.max_export_mw = if orders.ceiling < 1.0 { expected.export.re } else { none }
+  circuit = Network(site, has_priority)
+  result = solved(circuit, sun, expected.export.im)
+
+  // Near a corner or a peak, other orders give the same export. So these are read from the result.
+  found = orders_behind(circuit, sun, result)
+  for i, inverter in circuit.inverters {
+    output = result.outputs[i]
+    expect (Complex(output.mw, output.mvar) - found.power(inverter, sun)).magnitude() < 1e-5
+  }
+
+  // With no limit, more Mvar than these orders give would lose MW for nothing.
+  match site.grid.max_export_mw {
+    some(limit_mw) => expect result.export.re <= limit_mw + 1e-6
+    none => expect result.outputs.sum(each => each.mvar.abs())
+      <= expected.outputs.values().sum(each => each.im.abs()) + 1e-3
+  }
+
+  // A higher ceiling that keeps the limit wins, even if it has too little room. Under priority that
+  // can only be so right beside the utmost.
+  expect result.export.im.is_near(expected.export.im, 0.0005)
+    or (found.ceiling > orders.ceiling and (not has_priority or orders.raised > 0.9999))
+}
+
+test "on any farm, the controller finds orders that give an export, if any do" (seed: u64) {
+  set_time_limit(120s)
+  var rng = random.new(seed)
+  for _ in 0..10 { expect_orders_recovered(edit rng) }
 }

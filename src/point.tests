@@ -152,3 +152,26 @@ test "when a request is missed, every inverter is held, by just the limits that 
   expect solved.outputs.all(output => output.hold is not none)
   expect Set.of(solved.outputs.filter_map(output => output.hold)) == Set.of(blamed)
 }
+
+test "with a limit and priority, a point obeys the circuit laws and wastes no MW" (seed: u64) {
+  var rng = random.new(seed)
+  site = samples.oversized_farm(edit rng)
+  circuit = Network(site, has_reactive_priority: true)
+  request_kvar = rng.below(30_000) - 15_000
+  outcome = operate(circuit, F64(25 * rng.below(5)), request_kvar)
+  solved = match outcome {
+    :offered(settled) | :refused(settled, _) => settled
+    :hunting(_) => return
+    :diverged => panic("these farms are far from collapse")
+  }
+
+  spare_mw = (site.grid.max_export_mw else panic("it has a limit")) - solved.export.re
+  are_all_held = solved.outputs.all(each => each.hold is not none)
+  expect Answer(circuit, solved).is_lawful(site) and spare_mw >= -1e-6
+  expect solved.given_up_mw() == 0.0 or spare_mw <= 1e-6 or are_all_held
+
+  // If the request is missed, no MW are left that could go for it.
+  if not solved.export.im.is_near(to_mvar(request_kvar), 0.0005) {
+    expect are_all_held and solved.outputs.all(each => each.hold != :rating or each.mw == 0.0)
+  }
+}

@@ -113,10 +113,21 @@ pub fn tangled_farm(edit rng: random.Rng) -> Farm {
   site
 }
 
-// As `random_farm`, with more panels, so that many inverters clip, and a limit on the export.
+// Adds panels, so that many inverters clip, and leaves some with no Mvar limits.
+pub fn oversize(edit site: Farm, edit rng: random.Rng) {
+  for edit inverter in site.inverters {
+    inverter.peak_mw *= 1.4
+    if rng.below(2) == 0 {
+      inverter.max_supply_mvar = none
+      inverter.max_absorb_mvar = none
+    }
+  }
+}
+
+// As `random_farm`, oversized, and with a limit on the export.
 pub fn oversized_farm(edit rng: random.Rng) -> Farm {
   var site = random_farm(edit rng)
-  for edit inverter in site.inverters { inverter.peak_mw *= 1.4 }
+  oversize(edit site, edit rng)
   total_mva = site.inverters.sum(each => F64(each.mva))
   site.grid.max_export_mw = if rng.below(10) == 0 {
     0.0

@@ -11,7 +11,7 @@ const steepest = 16.0
 // Rounding in the flow can keep the error above `precision`, however narrow the bracket.
 const narrowest = 1e-12
 
-// A peak that's closer than this to the high end is too low to matter.
+// The shortest step toward the high end, in a walk that looks for peaks.
 const nearest_peak = 1e-4
 
 const golden_section = 0.381966
@@ -19,32 +19,55 @@ const golden_section = 0.381966
 pub data Sample { at: F64, error: F64 }
 
 // Returns the sample that came closest to where the error rises through 0, which may not be close.
-// `at_low` and `at_high` are the errors at the ends, if they're known.
-pub fn first_root(
-  low: F64,
-  high: F64,
-  at_low: F64?,
-  at_high: F64?,
-  error_at: fn(F64) -> F64?,
-) -> Sample? {
+// `at_high` is the error at that end, if it's known.
+pub fn root(low: F64, high: F64, at_high: F64?, error_at: fn(F64) -> F64?) -> Sample? {
   var bracket = Bracket { low, high }
-  if at_low is some(error) { bracket.record(low, error) }
   if at_high is some(error) {
-    top = climb(low, Sample { at: high, error }, error_at)
+    // If the error is short of 0 at that end, it may have peaked on the way there.
+    top = climb(low, high, Sample { at: high, error }, error_at)
     bracket.record(top.at, top.error)
-    if top.error < 0.0 { return bracket.closest.first() }
+    if top.error < 0.0 { return top }
   }
 
-  while bracket.next() is some(at) { bracket.record(at, error_at(at)) }
-  bracket.closest.first()
+  bracket.close_in(error_at)
 }
 
-// An error that's short of 0 at the high end may have peaked on the way there. This is a golden
-// section search for the peak, which stops as soon as it reaches 0.
-fn climb(start: F64, end: Sample, error_at: fn(F64) -> F64?) -> Sample {
-  var low = start, high = end.at, top = end
-  var at = high - min(nearest_peak, golden_section * (high - low))
-  while precision < -top.error < steepest * (high - low) {
+// As `root`, for the first of several above `start`. The error may peak and fall again, as the
+// inverters' MW drop ever faster toward the high end. So this walks up to that end in ever shorter
+// steps, and climbs each peak that it passes.
+pub fn first_root(start: Sample, high: F64, error_at: fn(F64) -> F64?) -> Sample? {
+  var bracket = Bracket { low: start.at, high }, gap = high - start.at
+  var before = start, last = start
+  bracket.record(start.at, start.error)
+
+  while last.error < 0.0 and last.at < high {
+    is_hopeless = -last.error > steepest * gap
+    gap = if is_hopeless or gap <= nearest_peak { 0.0 } else { gap / 4.0 }
+    at = high - gap
+    outcome = error_at(at)
+
+    if outcome is some(error) and error < last.error and before.error <= last.error {
+      peak = climb(before.at, at, last, error_at)
+      if peak.error > 0.0 { return root(before.at, peak.at, peak.error, error_at) }
+      bracket.record(peak.at, peak.error)
+    }
+
+    bracket.record(at, outcome)
+    before = last
+    last = Sample { at, error: outcome else break }
+  }
+
+  bracket.close_in(error_at)
+}
+
+// A golden section search for the peak near `start`, which stops as soon as the error passes 0.
+fn climb(from: F64, to: F64, start: Sample, error_at: fn(F64) -> F64?) -> Sample {
+  var low = from, high = to, top = start
+  while 0.0 <= -top.error < steepest * (high - low) {
+    far = if top.at - low > high - top.at { low } else { high }
+    at = top.at + golden_section * (far - top.at)
+    if at == top.at { break }
+
     if error_at(at) is some(error) and error > top.error {
       if at < top.at { high = top.at } else { low = top.at }
       top = Sample { at, error }
@@ -53,10 +76,6 @@ fn climb(start: F64, end: Sample, error_at: fn(F64) -> F64?) -> Sample {
     } else {
       high = at
     }
-
-    far = if top.at - low > high - top.at { low } else { high }
-    at = top.at + golden_section * (far - top.at)
-    if at == top.at { break }
   }
 
   top
@@ -69,6 +88,11 @@ type Bracket {
   closest: List<Sample> = [],  // With the smallest error first.
   failed: List<F64> = [],
   should_bisect: Bool = false,
+}
+
+fn Bracket.close_in(edit self, error_at: fn(F64) -> F64?) -> Sample? {
+  while @next() is some(at) { @record(at, error_at(at)) }
+  @closest.first()
 }
 
 fn Bracket.has_tried(self, at: F64) -> Bool {
@@ -89,11 +113,10 @@ fn Bracket.next(self) -> F64? {
 }
 
 fn Bracket.record(edit self, at: F64, outcome: F64?) {
-  best = @closest.first()
   error = outcome else {
     // Whatever lies beyond a collapse is out of reach.
     @failed.push(at)
-    if best is some(sample) and at < sample.at { @low = at } else { @high = at }
+    if @closest.first() is some(best) and at > best.at { @high = at } else { @low = at }
     return
   }
 
