@@ -100,8 +100,13 @@ test "on any farm, the map agrees with solving single requests" (seed: u64) {
   }
 }
 
-fn disagreements(site: Farm, sun: Sunshine, requests: [Int]) -> List<Int> {
-  circuit = Network(site)
+fn disagreements(
+  site: Farm,
+  sun: Sunshine,
+  requests: [Int],
+  has_priority: Bool = false,
+) -> List<Int> {
+  circuit = Network(site, has_priority)
   found = Capability(circuit, sun)
   requests.filter(kvar => found.covers(kvar) != (point.operate(circuit, sun, kvar) is :offered(_)))
 }
@@ -205,9 +210,9 @@ fn without_bounds(take site: Farm) -> Farm {
 data Trap { site: Farm, kvar: Int }
 
 // The requests that are offered, `stride` kvar apart, with their flows.
-fn scan_of(circuit: Network, sun: Sunshine, stride: Int) -> List<(Int, Flow)> {
+fn scan_of(circuit: Network, sun: Sunshine, low: Int, high: Int, stride: Int) -> List<(Int, Flow)> {
   var scan = List<(Int, Flow)>()
-  for kvar in -12_000..12_000 by stride {
+  for kvar in low..high by stride {
     if point.operate(circuit, sun, kvar) is :offered(solved) { scan.push((kvar, solved)) }
   }
 
@@ -216,10 +221,10 @@ fn scan_of(circuit: Network, sun: Sunshine, stride: Int) -> List<(Int, Flow)> {
 
 // Sets one at each peak and trough of each voltage and current, but for those at a lasting tap
 // step.
-fn traps(listed: Farm, sun: Sunshine) -> List<Trap> {
+fn traps(listed: Farm, sun: Sunshine, has_priority: Bool, low: Int, high: Int) -> List<Trap> {
   site = without_bounds(live.live_part(listed))
-  circuit = Network(site)
-  scan = scan_of(circuit, sun, stride: 41)
+  circuit = Network(site, has_priority)
+  scan = scan_of(circuit, sun, low, high, stride: 41)
   var found = List<Trap>()
   for gauge in gauges(site) {
     values = scan.map(((_, solved)) => gauge.value(circuit, solved))
@@ -241,7 +246,9 @@ fn expect_traps_found(seed: u64) {
   var rng = random.new(seed)
   site = samples.random_farm(edit rng)
   sun = F64(25 * rng.below(5))
-  for trap in traps(site, sun) { expect disagreements(trap.site, sun, [trap.kvar]) == [] }
+  for trap in traps(site, sun, has_priority: false, low: -12_000, high: 12_000) {
+    expect disagreements(trap.site, sun, [trap.kvar]) == []
+  }
 }
 
 test "on any farm, a bound that grazes a peak or a trough shows on the map" (seed: u64) {
@@ -253,12 +260,39 @@ test "so does one where a peak and a trough are close together, as inverters are
   expect_traps_found(each(57, 86, 242, 698, 92117786027948))
 }
 
+// The map is slower with a limit or priority, so this sets only the traps within 200 kvar of
+// `kvar`.
+fn expect_traps_found_giving_up(seed: u64, kvar: Int) {
+  var rng = random.new(seed), site = samples.oversized_farm(edit rng)
+  has_priority = rng.below(3) > 0
+  if has_priority and rng.below(2) == 0 { site.grid.max_export_mw = none }
+  sun = F64(25 + 25 * rng.below(4))
+
+  expect disagreements(site, sun, List.filled_by(20, i => kvar + 1201 * (i - 10)), has_priority)
+    == []
+  for trap in traps(site, sun, has_priority, kvar - 205, kvar + 205) {
+    expect disagreements(trap.site, sun, [trap.kvar], has_priority) == []
+  }
+}
+
+test "on any farm that gives up MW, the map agrees with solving single requests" (seed: u64) {
+  set_time_limit(10m)
+  var rng = random.new(seed)
+  expect_traps_found_giving_up(seed, rng.below(24_000) - 12_000)
+}
+
+test "a bound that grazes a peak or a trough shows where inverters are raised" {
+  set_time_limit(120s)
+  (seed, kvar) = each((10_023, 15_559), (10_037, 6923), (30_012, 10_748), (40_006, -5368))
+  expect_traps_found_giving_up(u64(seed), kvar)
+}
+
 // Sets one in each stretch where the taps leave their positions and come back. A bus's voltage
 // jumps there, and its bound goes halfway up the jump.
 fn tap_traps(listed: Farm, sun: Sunshine) -> List<Trap> {
   site = without_bounds(live.live_part(listed))
   circuit = Network(site)
-  scan = scan_of(circuit, sun, stride: 151)
+  scan = scan_of(circuit, sun, -12_000, 12_000, stride: 151)
   var found = List<Trap>()
   for i in 1..scan.size {
     (kvar, inside) = scan[i]

@@ -10,12 +10,14 @@ import ./network { Network }
 const resolution_mvar = 0.0005
 
 // A curve has a corner wherever an inverter is first held, and with corners it may bend both ways.
-// There it has to stay clear of its bound by this many times as far as it moves.
+// Giving up MW adds corners that no count of holds shows. There it has to stay clear of its bound
+// by this many times as far as it moves.
 const corner_clearance = 16.0
 
 pub type Reading {
   delivered_mvar: F64,
   held: Int,  // The inverters that are held supplying, less those that are held absorbing.
+  gives_up_mw: Bool,
   excesses: List<F64>,  // Each voltage and current, less its bound. Above 0, it's broken.
 }
 
@@ -36,7 +38,12 @@ pub fn Reading.new(circuit: Network, solved: Flow) -> Reading {
 
   held = solved.outputs.count(output => output.hold is not none and output.mvar > 0.0)
     - solved.outputs.count(output => output.hold is not none and output.mvar < 0.0)
-  Reading { delivered_mvar: solved.export.im, held, excesses }
+  Reading {
+    delivered_mvar: solved.export.im,
+    held,
+    gives_up_mw: solved.given_up_mw() > 0.0,
+    excesses,
+  }
 }
 
 pub fn Reading.coincides_with(self, other: Reading) -> Bool {
@@ -47,7 +54,9 @@ pub fn Reading.coincides_with(self, other: Reading) -> Bool {
 // `outer` is on the other side of `near`.
 pub fn is_steady(outer: Reading, near: Reading, far: Reading) -> Bool {
   reach = (far.delivered_mvar - near.delivered_mvar) / (near.delivered_mvar - outer.delivered_mvar)
-  clearance = if outer.held == far.held { 0.0 } else { corner_clearance }
+  is_smooth =
+    outer.held == far.held and not (outer.gives_up_mw or near.gives_up_mw or far.gives_up_mw)
+  clearance = if is_smooth { 0.0 } else { corner_clearance }
   var are_all_kept = true
   for i, excess in near.excesses {
     (seen, extended) = (far.excesses[i] - excess, (excess - outer.excesses[i]) * reach)
