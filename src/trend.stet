@@ -9,15 +9,34 @@ import ./network { Network }
 // Flows that deliver the same to half a kvar are one point, as when the inverters have all run out.
 const resolution_mvar = 0.0005
 
-// A curve has a corner wherever an inverter is first held, and with corners it may bend both ways.
-// Giving up MW adds corners that no count of holds shows. There it has to stay clear of its bound
-// by this many times as far as it moves.
+// With corners, a curve may bend both ways. There it has to stay clear of its bound by this many
+// times as far as it moves.
 const corner_clearance = 16.0
+
+// The curves have a corner wherever one of these changes.
+type Stretch {
+  held: Int,       // The inverters that are held supplying, less those that are held absorbing.
+  giving_up: Int,  // Those that give up MW.
+  stopped: Int,    // Those of them that are at their Mvar limit.
+  emptied: Int,    // Those of them that have no MW left.
+  is_at_export_limit: Bool,
+}
+
+fn Stretch.new(circuit: Network, solved: Flow) -> Stretch {
+  giving_up = solved.outputs.filter(output => output.given_up_mw > 0.0)
+  Stretch {
+    held: solved.outputs.count(output => output.hold is not none and output.mvar > 0.0)
+      - solved.outputs.count(output => output.hold is not none and output.mvar < 0.0),
+    giving_up: giving_up.size,
+    stopped: giving_up.count(output => output.hold == :reactive_limit),
+    emptied: giving_up.count(output => output.mw == 0.0),
+    is_at_export_limit: circuit.max_export_mw is some(mw) and solved.export.re.is_near(mw, 1e-6),
+  }
+}
 
 pub type Reading {
   delivered_mvar: F64,
-  held: Int,  // The inverters that are held supplying, less those that are held absorbing.
-  gives_up_mw: Bool,
+  stretch: Stretch,
   excesses: List<F64>,  // Each voltage and current, less its bound. Above 0, it's broken.
 }
 
@@ -36,14 +55,7 @@ pub fn Reading.new(circuit: Network, solved: Flow) -> Reading {
     if inverter.max_amps is some(most) { excesses.push(solved.inverter_amps(circuit, i) - most) }
   }
 
-  held = solved.outputs.count(output => output.hold is not none and output.mvar > 0.0)
-    - solved.outputs.count(output => output.hold is not none and output.mvar < 0.0)
-  Reading {
-    delivered_mvar: solved.export.im,
-    held,
-    gives_up_mw: solved.given_up_mw() > 0.0,
-    excesses,
-  }
+  Reading { delivered_mvar: solved.export.im, stretch: Stretch(circuit, solved), excesses }
 }
 
 pub fn Reading.coincides_with(self, other: Reading) -> Bool {
@@ -54,9 +66,7 @@ pub fn Reading.coincides_with(self, other: Reading) -> Bool {
 // `outer` is on the other side of `near`.
 pub fn is_steady(outer: Reading, near: Reading, far: Reading) -> Bool {
   reach = (far.delivered_mvar - near.delivered_mvar) / (near.delivered_mvar - outer.delivered_mvar)
-  is_smooth =
-    outer.held == far.held and not (outer.gives_up_mw or near.gives_up_mw or far.gives_up_mw)
-  clearance = if is_smooth { 0.0 } else { corner_clearance }
+  clearance = if outer.stretch == far.stretch { 0.0 } else { corner_clearance }
   var are_all_kept = true
   for i, excess in near.excesses {
     (seen, extended) = (far.excesses[i] - excess, (excess - outer.excesses[i]) * reach)
