@@ -15,10 +15,45 @@ type Plant { circuit: read Network, positions: [Int], sun: Sunshine, request_mva
 // Where the Mvar come from: spare room that follows the request, or a total that has priority.
 type Mode = spare_room | priority(Direction, total_mvar: F64)
 
+// Half a kW is written out in these two rules, so that the code's own tolerance can't loosen them.
+pub spec fn keeps_limit(circuit: Network, solved: Flow) -> Bool {
+  limit_mw = circuit.max_export_mw else return true
+  solved.export.re - limit_mw <= 0.0005
+}
+
+// MW are given up only at the export limit, or under priority once no inverter has room to spare.
+pub spec fn wastes_nothing(circuit: Network, sun: Sunshine, solved: Flow) -> Bool {
+  dispatch.give_up_nothing(solved.outputs, circuit.inverters, sun)
+    or (circuit.max_export_mw is some(limit_mw) and (solved.export.re - limit_mw).abs() <= 0.0005)
+    or (circuit.has_reactive_priority
+      and (dispatch.have_no_room(solved.outputs, circuit.inverters, sun, :supply)
+        or dispatch.have_no_room(solved.outputs, circuit.inverters, sun, :absorb)))
+}
+
+spec fn Plant.is_lawful(self, solved: Flow) -> Bool {
+  solved.is_balanced(@circuit)
+    and solved.positions == @positions
+    and dispatch.all_respect_limits(solved.outputs, @circuit.inverters, @sun)
+}
+
+spec fn Plant.is_sound(self, solved: Flow) -> Bool {
+  @is_lawful(solved) and keeps_limit(@circuit, solved) and wastes_nothing(@circuit, @sun, solved)
+}
+
 // Finds the flow that keeps the export limit and delivers `request_mvar`, or else the one in which
 // the inverters have all run out. Returns none if it doesn't converge. The same taps always give
 // the same answer.
 pub fn settle(circuit: Network, positions: [Int], sun: Sunshine, request_mvar: F64) -> Flow? {
+  claim if result is some(solved) {
+    solved.is_balanced(circuit)
+      and solved.positions == positions
+      and dispatch.all_respect_limits(solved.outputs, circuit.inverters, sun)
+  }
+
+  claim if result is some(solved) {
+    keeps_limit(circuit, solved) and wastes_nothing(circuit, sun, solved)
+  }
+
   plant = Plant { circuit, positions, sun, request_mvar }
   with_spare_room = plant.within_limit(:spare_room)
   if not circuit.has_reactive_priority { return with_spare_room }
@@ -70,6 +105,9 @@ fn Plant.met_or_utmost(self, direction: Direction, found: Sample) -> Flow? {
 
 // The flow under the highest ceiling that keeps the export limit.
 fn Plant.within_limit(self, mode: Mode) -> Flow? {
+  require mode is :spare_room or @circuit.has_reactive_priority
+  claim if result is some(solved) { @is_sound(solved) }
+
   unlimited = @under_ceiling(mode, dispatch.no_ceiling)
   limit_mw = @circuit.max_export_mw else return unlimited
   excess_mw = unlimited.map(solved => solved.export.re - limit_mw)
@@ -94,6 +132,12 @@ fn Plant.within_limit(self, mode: Mode) -> Flow? {
 }
 
 fn Plant.under_ceiling(self, mode: Mode, ceiling: Ceiling) -> Flow? {
+  require mode is :spare_room or @circuit.has_reactive_priority
+  claim if result is some(solved) { @is_lawful(solved) }
+  claim if result is some(solved) and ceiling == dispatch.no_ceiling {
+    wastes_nothing(@circuit, @sun, solved)
+  }
+
   match mode {
     :spare_room => newton.solve(@circuit, @positions, @sun, @request_mvar, ceiling)
     :priority(direction, mvar) => {

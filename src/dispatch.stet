@@ -32,9 +32,11 @@ pub data Headroom { mvar: F64, hold: Hold }
 pub data Output { mw: F64, mvar: F64, hold: Hold?, given_up_mw: F64 = 0.0 }
 
 fn active_mw(inverter: Inverter, sun: Sunshine, ceiling: Ceiling) -> F64 {
-  claim 0.0 <= result <= inverter.mva
+  claim 0.0 <= result <= inverter.mva and result <= sunshine_mw(inverter, sun)
+  claim if ceiling == no_ceiling { identical(result, sunshine_mw(inverter, sun)) }
 
-  min(inverter.peak_mw * sun / 100.0, ceiling * inverter.mva)
+  most = if ceiling == no_ceiling { inverter.mva } else { ceiling * inverter.mva }
+  min(inverter.peak_mw * sun / 100.0, most)
 }
 
 // The reactive power that a rating has room for beside `mw`.
@@ -48,8 +50,21 @@ fn spare_mvar(mva: F64, mw: F64) -> F64 {
   (mva * mva - mw * mw).sqrt()
 }
 
+// The MW that a rating has room for beside `mvar`.
+fn spare_mw(mva: F64, mvar: F64) -> F64 {
+  require 1e-6 <= mva <= 1e6, 0.0 <= mvar <= mva
+  claim result >= 0.0
+  claim every mw: F64 {
+    if 0.0 <= mw <= result { mw * mw + mvar * mvar <= mva * mva * (1.0 + 1e-12) }
+  }
+
+  spare_mvar(mva, mvar)
+}
+
 // The reactive power that an inverter has while it makes `mw`.
 pub fn headroom(inverter: Inverter, sun: Sunshine, mw: F64, direction: Direction) -> Headroom {
+  claim has_no_room(result.mvar, mw, inverter, sun, direction)
+
   if sun == 0.0 and not inverter.reactive_at_night { return Headroom { mvar: 0.0, hold: :asleep } }
 
   spare = spare_mvar(inverter.mva, mw)
@@ -87,9 +102,54 @@ spec fn respects_limits(output: Output, inverter: Inverter) -> Bool {
     and (if inverter.max_absorb_mvar is some(most) { -output.mvar <= most } else { true })
 }
 
-pub spec fn all_respect_limits(outputs: [Output], inverters: [Inverter]) -> Bool {
+spec fn sunshine_mw(inverter: Inverter, sun: Sunshine) -> F64 {
+  min(inverter.peak_mw * sun / 100.0, inverter.mva)
+}
+
+spec fn respects_sun(output: Output, inverter: Inverter, sun: Sunshine) -> Bool {
+  0.0 <= output.mw <= sunshine_mw(inverter, sun)
+    and output.given_up_mw == sunshine_mw(inverter, sun) - output.mw
+}
+
+pub spec fn all_respect_limits(outputs: [Output], inverters: [Inverter], sun: Sunshine) -> Bool {
+  outputs.size == inverters.size and every i in 0..inverters.size {
+    respects_limits(outputs[i], inverters[i]) and respects_sun(outputs[i], inverters[i], sun)
+  }
+}
+
+pub spec fn give_up_nothing(outputs: [Output], inverters: [Inverter], sun: Sunshine) -> Bool {
   outputs.size == inverters.size
-    and every i in 0..inverters.size { respects_limits(outputs[i], inverters[i]) }
+    and every i in 0..inverters.size { outputs[i].mw == sunshine_mw(inverters[i], sun) }
+}
+
+// With `mvar` in this direction, it's asleep, at its Mvar limit, or using all the rating that `mw`
+// leave.
+spec fn has_no_room(
+  mvar: F64,
+  mw: F64,
+  inverter: Inverter,
+  sun: Sunshine,
+  direction: Direction,
+) -> Bool {
+  listed = if direction is :supply { inverter.max_supply_mvar } else { inverter.max_absorb_mvar }
+  (sun == 0.0 and not inverter.reactive_at_night)
+    or (listed is some(most) and mvar >= most)
+    or mvar >= (inverter.mva * inverter.mva - mw * mw).sqrt()
+}
+
+spec fn is_spent(output: Output, inverter: Inverter, sun: Sunshine, direction: Direction) -> Bool {
+  mvar = if direction is :supply { output.mvar } else { -output.mvar }
+  has_no_room(mvar, sunshine_mw(inverter, sun), inverter, sun, direction)
+}
+
+pub spec fn have_no_room(
+  outputs: [Output],
+  inverters: [Inverter],
+  sun: Sunshine,
+  direction: Direction,
+) -> Bool {
+  outputs.size == inverters.size
+    and every i in 0..inverters.size { is_spent(outputs[i], inverters[i], sun, direction) }
 }
 
 // What an inverter delivers when it's asked for `fraction` of its rating as reactive power.
@@ -100,6 +160,8 @@ fn output(
   ceiling: Ceiling = no_ceiling,
 ) -> Output {
   claim respects_limits(result, inverter)
+  claim respects_sun(result, inverter, sun)
+  claim if ceiling == no_ceiling { result.mw == sunshine_mw(inverter, sun) }
 
   mw = active_mw(inverter, sun, ceiling)
   given_up_mw = active_mw(inverter, sun, no_ceiling) - mw
@@ -117,7 +179,8 @@ pub fn share(
   total_mvar: F64,
   ceiling: Ceiling = no_ceiling,
 ) -> List<Output> {
-  claim all_respect_limits(result, inverters)
+  claim all_respect_limits(result, inverters, sun)
+  claim if ceiling == no_ceiling { give_up_nothing(result, inverters, sun) }
 
   direction = direction_of(total_mvar)
   rooms = inverters.map(inverter => headroom_under(inverter, sun, ceiling, direction))
@@ -157,15 +220,31 @@ fn raised_output(
   fraction: F64,
   ceiling: Ceiling,
 ) -> Output {
-  held = output(inverter, sun, direction.sign, ceiling)
-  wanted = fraction * inverter.mva
-  if wanted < held.mvar.abs() { return held }
+  require 0.0 <= fraction <= 1.0
+  claim respects_limits(result, inverter)
+  claim respects_sun(result, inverter, sun)
+  claim if ceiling == no_ceiling { is_spent(result, inverter, sun, direction) }
 
+  ceiling_mw = active_mw(inverter, sun, ceiling)
+  spare = headroom(inverter, sun, ceiling_mw, direction)
   most = utmost(inverter, sun, direction)
-  (mvar, hold) = if wanted < most.mvar { (wanted, Hold.rating) } else { (most.mvar, most.hold) }
+  wanted = fraction * inverter.mva
+  mvar = max(spare.mvar, min(wanted, most.mvar))
+  hold = if wanted < spare.mvar {
+    spare.hold
+  } else if wanted < most.mvar {
+    :rating
+  } else {
+    most.hold
+  }
 
-  // A rating leaves room for MW beside Mvar, just as it does for Mvar beside MW.
-  mw = if mvar > held.mvar.abs() { min(held.mw, spare_mvar(inverter.mva, mvar)) } else { held.mw }
+  mw = if mvar > spare.mvar { min(ceiling_mw, spare_mw(inverter.mva, mvar)) } else { ceiling_mw }
+  prove mvar >= spare.mvar >= 0.0
+  prove mw * mw + mvar * mvar <= inverter.mva * inverter.mva * (1.0 + 1e-12) by {
+    cases mvar > spare.mvar
+  }
+
+  prove (-mvar) * (-mvar) == mvar * mvar
   given_up_mw = active_mw(inverter, sun, no_ceiling) - mw
   Output { mw, mvar: direction.signed(mvar), hold, given_up_mw }
 }
@@ -179,6 +258,11 @@ pub fn share_with_priority(
   mvar: F64,
   ceiling: Ceiling = no_ceiling,
 ) -> List<Output> {
+  claim all_respect_limits(result, inverters, sun)
+  claim if ceiling == no_ceiling {
+    give_up_nothing(result, inverters, sun) or have_no_room(result, inverters, sun, direction)
+  }
+
   if mvar < total_headroom(inverters, sun, direction, ceiling) {
     return share(inverters, sun, direction.signed(mvar), ceiling)
   }

@@ -85,6 +85,10 @@ pub fn Network.new(listed: Farm, has_reactive_priority: Bool = false) -> Network
 
   claim if succeeds { result.has_branches_of(site) }
   claim if succeeds { result.has_inverters_of(site) }
+  claim if succeeds {
+    result.max_export_mw == listed.grid.max_export_mw
+      and result.has_reactive_priority == has_reactive_priority
+  }
 
   Farm { frequency_hz, grid, buses, cables, transformers, inverters } = live.live_part(listed)
   var indexes = Map<Name, Int>()

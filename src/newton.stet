@@ -35,7 +35,11 @@ pub fn solve(
   }
 
   claim if result is some(solved) {
-    dispatch.all_respect_limits(solved.outputs, circuit.inverters)
+    dispatch.all_respect_limits(solved.outputs, circuit.inverters, sun)
+  }
+
+  claim if result is some(solved) and ceiling == dispatch.no_ceiling {
+    dispatch.give_up_nothing(solved.outputs, circuit.inverters, sun)
   }
 
   least_mvar = -dispatch.total_headroom(circuit.inverters, sun, :absorb, ceiling)
@@ -66,6 +70,12 @@ pub fn solve(
 
 // Finds the flow in which the inverters deliver these outputs, whatever reaches the grid.
 pub fn solve_fixed(circuit: Network, positions: [Int], outputs: List<Output>) -> Flow? {
+  claim if result is some(solved) {
+    solved.is_balanced(circuit)
+      and solved.positions == positions
+      and identical(solved.outputs, outputs)
+  }
+
   var voltages = try unloaded_voltages(circuit, positions), has_stopped = false
   for _ in 0..max_iterations {
     guess = Flow(circuit, positions, voltages, outputs)

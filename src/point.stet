@@ -74,7 +74,11 @@ pub fn follow(circuit: Network, sun: Sunshine, request_kvar: Int) -> Journey {
 
   claim if result.outcome is :offered(solved) | :refused(solved, _) {
     taps.are_in_range(circuit.changers.map(changer => changer.tap), solved.positions)
-      and dispatch.all_respect_limits(solved.outputs, circuit.inverters)
+      and dispatch.all_respect_limits(solved.outputs, circuit.inverters, sun)
+  }
+
+  claim if result.outcome is :offered(solved) | :refused(solved, _) {
+    controller.keeps_limit(circuit, solved) and controller.wastes_nothing(circuit, sun, solved)
   }
 
   // The sequence that's reported would really go round forever.
