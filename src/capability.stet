@@ -89,7 +89,7 @@ spec fn is_faithful(trial: Trial, circuit: Network, sun: Sunshine) -> Bool {
 fn Trial.new(circuit: Network, sun: Sunshine, kvar: Int) -> Trial {
   claim result.kvar == kvar and is_faithful(result, circuit, sun)
 
-  point.Journey { route, outcome } = point.follow(circuit, sun, kvar)
+  point.Journey { route, seen, outcome } = point.follow(circuit, sun, kvar)
   Trial {
     kvar,
     route,
@@ -99,7 +99,7 @@ fn Trial.new(circuit: Network, sun: Sunshine, kvar: Int) -> Trial {
       :refused(outcome.limits(circuit))
     },
     reading: match outcome {
-      :offered(solved) | :refused(solved, _) => Reading(circuit, solved)
+      :offered(solved) | :refused(solved, _) => Reading(circuit, solved, seen)
       :hunting(_) | :diverged => none
     },
   }

@@ -171,6 +171,22 @@ test "a narrow gap or range shows where parallel taps rest differently than on e
   expect disagreements(site, 40.0, every_kvar(7000, 7700)) == []
 }
 
+test "under priority, a gap shows where a voltage peaks just past a tap's deadband" {
+  var site = samples.one_transformer(25.0)
+  site.grid = farm.Grid { bus: "grid", short_circuit_mva: each(100.0, 150.0, 200.0), x_over_r: 5.0 }
+  site.buses[1].max_pu = 1.2
+  scan = scan_of(Network(site, has_reactive_priority: true), 100.0, 8500, 10_000, stride: 7)
+  (kvar, peak) = scan.max_by(((_, solved)) => solved.voltage_pu(1)) else panic("none is offered")
+
+  // The deadband is narrower than a step, so the tap hunts wherever it moves at all.
+  max_pu = peak.voltage_pu(1) - 1e-6
+  control = farm.TapControl { min_pu: max_pu - 0.005, max_pu }
+  site.transformers[0].tap = farm.Tap { lowest: 0, highest: 1, step_percent: 1.25, control }
+  circuit = Network(site, has_reactive_priority: true)
+  expect point.operate(circuit, 100.0, kvar) is :hunting(_)
+  expect not Capability(circuit, 100.0).covers(kvar)
+}
+
 // A voltage or a current whose bound can be moved without changing the flow.
 type Gauge = voltage(bus: Int) | cable(branch: Int) | inverter(Int)
 

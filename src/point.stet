@@ -13,8 +13,8 @@ pub type Outcome =
   | diverged
 
 // The route has the taps' positions in each round. If they hunt, it ends with the first that
-// repeat.
-pub data Journey { route: List<List<Int>>, outcome: Outcome }
+// repeat. `seen` has the voltage at each tap, in each round that converged.
+pub data Journey { route: List<List<Int>>, seen: List<List<F64>>, outcome: Outcome }
 
 // Requests are in whole kvar, so that one that's printed can be asked for again exactly.
 pub fn to_mvar(kvar: Int) -> F64 { F64(kvar) / 1000.0 }
@@ -90,7 +90,7 @@ pub fn follow(circuit: Network, sun: Sunshine, request_kvar: Int) -> Journey {
 
   // The plant controller is much faster than a tap, so it settles between one step and the next.
   request_mvar = to_mvar(request_kvar)
-  var walk = taps.Walk(circuit.changers.map(changer => changer.tap))
+  var walk = taps.Walk(circuit.changers.map(changer => changer.tap)), seen = List<List<F64>>()
   loop {
     invariant is_path(circuit, sun, request_mvar, walk.earlier)
     invariant if walk.earlier.last() is some(last) {
@@ -98,15 +98,19 @@ pub fn follow(circuit: Network, sun: Sunshine, request_kvar: Int) -> Journey {
     }
 
     solved = controller.settle(circuit, walk.positions, sun, request_mvar)
-      else return Journey { route: walk.route(), outcome: :diverged }
-    match walk.advance(circuit.changers.map(changer => solved.voltage_pu(changer.bus))) {
+      else return Journey { route: walk.route(), seen, outcome: :diverged }
+    voltages_pu = circuit.changers.map(changer => solved.voltage_pu(changer.bus))
+    seen.push(voltages_pu)
+    match walk.advance(voltages_pu) {
       :moved => {}
       :hunting(cycle) => return Journey {
         route: walk.route() + [cycle[0]],
+        seen,
         outcome: :hunting(cycle),
       }
       :settled => return Journey {
         route: walk.route(),
+        seen,
         outcome: judge(circuit, sun, request_mvar, solved),
       }
     }

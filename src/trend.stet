@@ -38,9 +38,10 @@ pub type Reading {
   delivered_mvar: F64,
   stretch: Stretch,
   excesses: List<F64>,  // Each voltage and current, less its bound. Above 0, it's broken.
+  margins: List<F64>,   // Each tap's voltage in each round, less each edge of its deadband.
 }
 
-pub fn Reading.new(circuit: Network, solved: Flow) -> Reading {
+pub fn Reading.new(circuit: Network, solved: Flow, seen: [List<F64>]) -> Reading {
   var excesses = List<F64>()
   for i, bus in circuit.buses {
     excesses.extend([solved.voltage_pu(i) - bus.max_pu, bus.min_pu - solved.voltage_pu(i)])
@@ -55,17 +56,43 @@ pub fn Reading.new(circuit: Network, solved: Flow) -> Reading {
     if inverter.max_amps is some(most) { excesses.push(solved.inverter_amps(circuit, i) - most) }
   }
 
-  Reading { delivered_mvar: solved.export.im, stretch: Stretch(circuit, solved), excesses }
+  Reading {
+    delivered_mvar: solved.export.im,
+    stretch: Stretch(circuit, solved),
+    excesses,
+    margins: deadband_margins(circuit, seen),
+  }
+}
+
+// Under priority a voltage commonly peaks, as the falling MW pull it down, and may step a tap only
+// there. Otherwise that's rare, and isn't worth the time.
+fn deadband_margins(circuit: Network, seen: [List<F64>]) -> List<F64> {
+  var margins = List<F64>()
+  if not circuit.has_reactive_priority { return margins }
+
+  for voltages_pu in seen {
+    for i, changer in circuit.changers {
+      control = changer.tap.control else continue
+      margins.extend([voltages_pu[i] - control.max_pu, voltages_pu[i] - control.min_pu])
+    }
+  }
+
+  margins
 }
 
 pub fn Reading.coincides_with(self, other: Reading) -> Bool {
   (@delivered_mvar - other.delivered_mvar).abs() < resolution_mvar
 }
 
-// Whether one bound is broken all the way from `near` to `far`, or else none is broken anywhere.
-// `outer` is on the other side of `near`.
+// Whether the taps keep their route from `near` to `far`, and one bound is broken all the way, or
+// else none is broken anywhere. `outer` is on the other side of `near`.
 pub fn is_steady(outer: Reading, near: Reading, far: Reading) -> Bool {
   reach = (far.delivered_mvar - near.delivered_mvar) / (near.delivered_mvar - outer.delivered_mvar)
+  for i, margin in near.margins {
+    extended = margin + (margin - outer.margins[i]) * reach
+    if (extended > 0.0) != (margin > 0.0) { return false }
+  }
+
   clearance = if outer.stretch == far.stretch { 0.0 } else { corner_clearance }
   var are_all_kept = true
   for i, excess in near.excesses {
