@@ -50,15 +50,21 @@ def run(exit_code, *arguments):
     return json.loads(done.stdout)
 
 
-def check_end(sun, end, outward_mvar):
-    solution = run(0, "solve", f"--sun={sun}", f"--mvar={end['mvar']:.3f}")["solution"]
+def check_end(sun, end, outward_mvar, options):
+    solution = run(0, "solve", *options, f"--sun={sun}", f"--mvar={end['mvar']:.3f}")["solution"]
+    assert all(solution[field] == end[field] for field in ["export_mw", "given_up_mw"])
     assert all(0.9 <= bus["pu"] <= 1.1 for bus in solution["buses"])
     assert all(branch["loading_percent"] <= 100 for branch in solution["branches"])
     made_mw = sum(inverter["mw"] for inverter in solution["inverters"])
     assert abs(made_mw - solution["export_mw"] - solution["loss_kw"] / 1000) < 1e-5
 
-    beyond = run(1, "solve", f"--sun={sun}", f"--mvar={end['mvar'] + outward_mvar:.3f}")
+    beyond = run(1, "solve", *options, f"--sun={sun}", f"--mvar={end['mvar'] + outward_mvar:.3f}")
     assert beyond["limits"] == end["limits"] != ["no convergence"]
+
+
+def check_level(level, *options):
+    check_end(level["sun_percent"], level["ranges"][0]["from"], -0.001, options)
+    check_end(level["sun_percent"], level["ranges"][-1]["to"], 0.001, options)
 
 
 with open("farm.json", "w") as file:
@@ -67,5 +73,11 @@ with open("farm.json", "w") as file:
 levels = run(0, "range")["levels"]
 assert len(levels) == 11
 for level in levels:
-    check_end(level["sun_percent"], level["ranges"][0]["from"], -0.001)
-    check_end(level["sun_percent"], level["ranges"][-1]["to"], 0.001)
+    check_level(level)
+
+limit_mw = 2 * FIELDS
+options = [f"--max-export={limit_mw}", "--reactive-priority"]
+[level] = run(0, "range", "--sun=100", *options)["levels"]
+check_level(level, *options)
+assert abs(level["ranges"][0]["from"]["export_mw"] - limit_mw) <= 0.0005
+assert level["ranges"][-1]["to"]["mvar"] > levels[-1]["ranges"][-1]["to"]["mvar"]
