@@ -2,6 +2,7 @@
 
 ## Open questions
 - **What if a request is met on the way to the inverters' utmost, but not at it?** Taken as offered, at the lowest fraction that meets it. Fewer MW mean that the transformers absorb fewer Mvar, so under priority the farm can absorb the most just before its inverters reach 0 MW. A request beyond that peak is refused with every inverter at its utmost, so it shows a little less than the range's end.
+- **With a limit and priority, does the request or the ceiling come first?** Taken as the request. Close to the utmost, MW that others make up can cost more Mvar than the raised inverters gain. The request is then met if any fraction meets it with the export at its limit, though a higher ceiling would also keep the limit, with every inverter at its utmost and the request missed. It moves a range's end by some kvar.
 
 ## Rules that must always hold
 1. A point is offered only if it converged, with every voltage and current in bounds.
@@ -26,7 +27,7 @@
 - A tap is on the high winding, and a step up lowers the low side's voltage. The impedance, seen from the low side, doesn't change with it.
 - For every request, taps start from the positions in the file.
 - Taps don't wait for each other: all that are outside their deadbands step together. So two in series can hunt together, and two in parallel can end many steps apart.
-- The controller settles both MW and Mvar between one tap step and the next, and the flow has to converge at each step on the way.
+- The controller settles both MW and Mvar between one tap step and the next, and the flow has to converge at each step on the way. So a limit or priority can leave the taps elsewhere, and refuse a request that's offered without it.
 - "No convergence" means that, with the taps at some step on their way, no flow was found that the plant controller could hold. One in which a further Mvar reaches the grid as less than a tenth, or as several, may count as collapsed, so a range needn't reach the edge of collapse.
 - A tap at the end of its range may rest outside its deadband. Only the buses' own bounds refuse a point.
 - A cable's current is bounded at both ends, and a transformer's by the rated current of each winding at position 0.

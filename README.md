@@ -7,6 +7,7 @@ Build it with `stet release -o out/solarflow`, and then:
     out/solarflow solve examples/meadow.json --sun 80 --mvar -4
     out/solarflow range examples/meadow.json
     out/solarflow range examples/meadow.json --sun 50 --sun 100 --grid-voltage 1.05 --json
+    out/solarflow range examples/oversized.json --max-export 16 --reactive-priority
 
 - `solve` asks for `--mvar` at the grid's bus, and reports the voltages, currents, losses, taps and inverters ([its output](examples/meadow-solve.txt)). Positive Mvar are supplied to the grid, and negative are absorbed.
 - `range` lists and draws what's on offer, at every 10% of sun or at the levels you name ([its output](examples/meadow-range.txt)).
@@ -21,13 +22,20 @@ A level can have several ranges. Here a feeder is overloaded until the tap takes
 
 The exit code is 0 if the point is offered, or every level offers something, and 1 if not. It's 2 for bad input, and 3 if the output couldn't be written.
 
+## Giving up megawatts
+By default an inverter makes all that the sun gives, so one that's full offers no Mvar. Two options change that, on both commands:
+- `--max-export MW` sets or replaces the grid's `max_export_mw`, from 0 to 1,000,000. It's metered at the grid's bus, after losses. All inverters get the highest ceiling on their MW that keeps it, and the rating that this frees is room for Mvar.
+- `--reactive-priority` lets inverters give up just enough MW to meet the request, once they have all run out of spare room.
+
+With a limit or priority, the reports show the MW that are `Given up`: what the sunshine would give after clipping, less what's made. JSON always has `given_up_mw`. MW are never given up to relieve a voltage or a current.
+
 ## Listing a farm
 A farm is a JSON file such as [meadow.json](examples/meadow.json), or `-` for standard input. Rings and parallel branches are fine. Unknown fields are refused.
 
 | Part | Required | Optional, with its default |
 |-|-|-|
 | the file | `frequency_hz`, `grid`, `buses` | `cables`, `transformers`, `inverters` |
-| `grid` | `bus` | `voltage_pu` (1), `short_circuit_mva` (infinite), `x_over_r` (10) |
+| `grid` | `bus` | `voltage_pu` (1), `short_circuit_mva` (infinite), `x_over_r` (10), `max_export_mw` (no limit) |
 | a bus | `name`, `kv` | `min_pu` (0.9), `max_pu` (1.1) |
 | a cable | `name`, `from`, `to`, `km`, `r_ohm_per_km`, `x_ohm_per_km`, `max_amps` | `c_nf_per_km` (0), `connected` (true) |
 | a transformer | `name`, `high`, `low`, `mva`, `impedance_percent`, `load_loss_kw` | `no_load_loss_kw` (0), `magnetizing_kvar` (0), `high_kv` and `low_kv` (its buses'), `tap`, `connected` (true) |
@@ -41,20 +49,22 @@ A farm is a JSON file such as [meadow.json](examples/meadow.json), or `-` for st
 **Proved,** for every input on which the calculation returns. The proofs start from the farm once it's read, and stop before the reports are laid out.
 - A tap moves at most one whole step in a round, and never leaves its range.
 - Taps are found to be hunting exactly when they would go back to earlier positions, and the sequence that's found really repeats. At an offered point, no tap is about to move.
-- No inverter exceeds its Mvar limits, or its rating by more than a part in a trillion.
-- The circuit that's solved has exactly the equipment that's switched on and has a path to the grid, on the buses that you listed. Its buses, cables and inverters have the bounds that you listed.
+- No inverter makes less than 0 MW or more than its sunshine gives, or exceeds its Mvar limits, or its rating by more than a part in a trillion. What it's said to give up is that sunshine less what it makes.
+- Unless the export is at its limit, every inverter makes all that its sunshine gives, or else there's priority and they have all used up their spare room in one direction.
+- The circuit that's solved has exactly the equipment that's switched on and has a path to the grid, on the buses that you listed. Its buses, cables and inverters have the bounds that you listed, and the grid has its export limit.
 - A point that settles is refused only if it misses the request or breaks a bound, and the voltages and currents that it names are exactly those out of bounds.
 - Both ends of each range are offered, and the request one kvar further out is refused, by the limits that are named.
 - The map is right about 65 evenly spaced requests, which span the inverters' total rating in both directions.
 
-**Checked on every call,** with a proof that the check can't be skipped or loosened: an offered point balances power at every bus to 10 VA, meets the request to half a kvar, and has every voltage and current in bounds. A refused point that has voltages balances too.
+**Checked on every call,** with a proof that the check can't be skipped or loosened: an offered point balances power at every bus to 10 VA, meets the request to half a kvar, and has every voltage and current in bounds. It exports no more than the limit, and is at the limit if a ceiling turns it down, both to half a kW. A refused point that has voltages balances and keeps the limit too.
 
 **Only tested:**
 - The electrical formulas behind that check, a transformer's rated currents, and giving each transformer its tap. Solutions and verdicts of generated farms are judged by a separate model in volts and ohms, and small cases by closed forms.
-- That "no convergence" is true. No proof says that any point converges. Newton's method is compared with a separate solver, on grids as weak as 1.5 times the inverters' MVA, with taps up to 24% from nominal. It can miss a solution at the edge of collapse, even one that's in bounds. That's where a further Mvar from the inverters reaches the grid as less than a tenth, or as several, which takes a great deal of cable charging. With about 100 km of 33 kV cable on a grid of twice the farm's MVA, a range can end half an Mvar early. It can also miss one far above nominal voltage.
-- That every other request in a range is offered, and no range is missed. The search bisects wherever neighbors differ in their verdict or in any step that the taps take, or a voltage or a current is heading for its bound between them. Tests put bounds at the peaks and troughs of generated farms, and where their taps briefly rest differently. Between two requests that agree, it could still miss a tap step where a voltage peaks less than about 0.00001 per unit past its deadband, a stretch where nothing converges, or a curve that turns twice. `solve` checks any one request.
-- What the inverters deliver within their limits: their MW at each level of sunshine, sleeping at night, and how they share a request. That they're blamed only once they have all run out.
-- That the search ends, what's named when a level offers nothing, the MW and losses at a range's ends, reading the file, and the reports.
+- That "no convergence" is true. No proof says that any point converges. Newton's method is compared with a separate solver, on grids as weak as 1.5 times the inverters' MVA, with taps up to 24% from nominal. It can miss a solution at the edge of collapse, even one that's in bounds. That's where a further Mvar from the inverters reaches the grid as less than a tenth, or as several, which takes a great deal of cable charging. With about 100 km of 33 kV cable on a grid of twice the farm's MVA, a range can end half an Mvar early. It can also miss one far above nominal voltage, or under priority, one near collapse at about 0.8 per unit.
+- That every other request in a range is offered, and no range is missed. The search bisects wherever neighbors differ in their verdict or in any step that the taps take, or a voltage or a current is heading for its bound between them. Tests put bounds at the peaks and troughs of generated farms, and where their taps briefly rest differently. Between two requests that agree, it could still miss a tap step where a voltage peaks less than about 0.00001 per unit past its deadband (which it does look for under priority), a stretch where nothing converges, or a curve that turns twice. `solve` checks any one request.
+- What the inverters deliver within their limits: sleeping at night, and how they share a request. That they're blamed only once they have all run out.
+- That they share one ceiling, that it's the highest, and that priority raises them in the direction that's needed, and just enough. A plain model gives generated farms a ceiling and a fraction, and the controller has to reach the same export. Where several settings give that export, it may find another of them. That happens with a limit just under what the farm would export anyway, or with a limit and priority close to the inverters' utmost, where it can also miss a peak of about ten kvar.
+- That the search ends, what's named when a level offers nothing, the MW, losses and MW given up at a range's ends, reading the file, and the reports.
 
 ## Speed
-On four cores, `range` takes 0.03 s for the example, 9 s for 200 inverters on 400 buses with 2 controlled taps, and about four minutes for 1,000 inverters on 2,000 buses with 10. Its time grows with the buses times the controlled taps. `solve` takes 0.04 s on the largest.
+On four cores, `range` takes 0.03 s for the example, 9 s for 200 inverters on 400 buses with 2 controlled taps, and about four minutes for 1,000 inverters on 2,000 buses with 10. Its time grows with the buses times the controlled taps. `solve` takes 0.04 s on the largest. A limit or priority solves several flows for each one, so it takes about three to ten times as long.
