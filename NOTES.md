@@ -1,8 +1,7 @@
 # Notes
 
 ## Open questions
-- **What if a request is met on the way to the inverters' utmost, but not at it?** Taken as offered, at the lowest fraction that meets it. Fewer MW mean that the transformers absorb fewer Mvar, so under priority the farm can absorb the most just before its inverters reach 0 MW. A request beyond that peak is refused with every inverter at its utmost, so it shows a little less than the range's end.
-- **With a limit and priority, does the request or the ceiling come first?** Taken as the request. Close to the utmost, MW that others make up can cost more Mvar than the raised inverters gain. The request is then met if any fraction meets it with the export at its limit, though a higher ceiling would also keep the limit, with every inverter at its utmost and the request missed. It moves a range's end by some kvar.
+- **What if a level has a gap inside the firm range?** Taken as not firm, since rule 7 outranks the ticket's formula, which looks only at each level's outermost ends. The gap is cut out, which can move an end inward, leave several firm ranges, or leave none. For examples/meadow.json the formula starts at -8.063 Mvar, which overloads a feeder in full sun, so the firm range starts at -8.035. If the operator's form takes only one range, which of several should it get? They're all listed for now.
 
 ## Rules that must always hold
 1. A point is offered only if it converged, with every voltage and current in bounds.
@@ -14,6 +13,8 @@
 7. If the map shows a range, the farm can deliver it, and the limit that's named is what stops it going further. README.md gives the limits of the search.
 8. An offered point never exports more than the limit, to half a kW.
 9. No megawatt is given up needlessly: only while the export is at its limit, to half a kW, or under priority when no inverter has spare room left in the direction that's needed.
+10. Each firm end is an end that the map shows at the level that's named, with the same limits.
+11. `--firm` changes nothing else in the report.
 
 ## Other rules
 - The three phases are balanced. Angles are measured from the grid's source, and leave out the shifts of transformers' vector groups.
@@ -23,6 +24,8 @@
 - The export limit is metered after losses. All inverters get one ceiling on their MW, as a fraction of their ratings, and it's the highest that keeps the limit. The rating that this frees is room for Mvar. The limit is never a reason for refusal.
 - By default energy comes first: an inverter gives up no MW for Mvar, so one that the sun has filled offers none.
 - Under reactive priority, once all have run out, those held by their rating are raised to a common fraction of it in Mvar, just enough to meet the request. Each gives up only the MW that its rating requires, which others may make up under the export limit. One stops at its Mvar limit, and sleepers stay asleep. If that's too little, the request is refused with every inverter at its utmost.
+- A request that's met on the way to the inverters' utmost, but not at it, is offered, at the lowest fraction that meets it. Fewer MW mean that the transformers absorb fewer Mvar, so under priority the farm can absorb the most just before its inverters reach 0 MW. A request beyond that peak is refused at the utmost, so it shows a little less than the range's end.
+- With a limit and priority, the request comes before the ceiling. Close to the utmost, MW that others make up can cost more Mvar than the raised inverters gain. The request is then met if any fraction meets it with the export at its limit, though a higher ceiling would also keep the limit and miss the request. That moves a range's end by some kvar.
 - MW are never given up to relieve a voltage or a current. An inverter's rating doesn't fall with its voltage, and a point that exceeds its `max_amps` is refused.
 - A tap is on the high winding, and a step up lowers the low side's voltage. The impedance, seen from the low side, doesn't change with it.
 - For every request, taps start from the positions in the file.
@@ -36,3 +39,4 @@
 - Buses have different names, and so do all cables, transformers and inverters. A cable joins buses of the same `kv`.
 - A file is refused for a quantity above 1,000,000, a size or rating below 0.000001, a voltage above 2 per unit, a tap position beyond ±1,000, or a branch of less than 1e-10 per unit on 1 MVA.
 - The text of `range` names at most four limits in a row, and counts the rest. JSON has them all.
+- The firm range runs from the highest of the mapped levels' lowest ends to the lowest of their highest ends, less any level's gaps. If several levels tie for an end, the lowest is named. An end at a gap is named only where the gap cuts something out.
