@@ -8,6 +8,7 @@ import ./capability { Capability }
 import ./chart
 import ./dispatch { Sunshine }
 import ./farm
+import ./firm
 import ./network { Network }
 import ./point_report
 import ./range_report
@@ -34,6 +35,7 @@ data Solve {
 
 data Range {
   sun: List<Sunshine> = [],  // a level to map, in place of every 10%
+  shows_firm: Bool,          // also give the range that all of these levels offer
 }
 
 Options is cli.Cli {
@@ -45,7 +47,7 @@ Options is cli.Cli {
 }
 
 Solve is cli.Cli { sun as "--sun PERCENT", mvar as "--mvar MVAR" }
-Range is cli.Cli { sun as "--sun PERCENT" }
+Range is cli.Cli { sun as "--sun PERCENT", shows_firm as "--firm" }
 
 table Exit    | code: u8 {
   offered     | 0
@@ -90,14 +92,19 @@ fn Solve.answer(self, circuit: Network, as_json: Bool) -> Answer {
 
 fn Range.answer(self, circuit: Network, as_json: Bool) -> Answer {
   levels = parallel.map(@levels(), sun => Capability(circuit, sun))
-  report = range_report.Report(circuit, levels)
+  firm_ranges = if @shows_firm { some(firm.ranges(levels)) } else { none }
+  report = range_report.Report(circuit, levels, firm_ranges)
   Answer {
     text: if as_json {
       to_json(report)
     } else {
-      report.text(circuit.may_give_up_mw()) + chart.draw(levels)
+      report.text(circuit.may_give_up_mw()) + chart.draw(levels) + report.firm_text()
     },
-    is_offered: levels.all(level => not level.bands.is_empty()),
+    is_offered: if firm_ranges is some(found) {
+      not found.is_empty()
+    } else {
+      levels.all(level => not level.bands.is_empty())
+    },
   }
 }
 

@@ -390,3 +390,276 @@ test "priority shows what's given up, even if that's nothing" with scenarios {
       == "Given up: 0.000 MW"
   })
 }
+
+// The oversized farm, with no export limit and a feeder that can carry it all.
+fn unlimited_json() -> Text {
+  oversized_json.replace(`, "max_export_mw": 14`, "").replace(`"max_amps": 300`, `"max_amps": 400`)
+}
+
+test "--firm adds the range that every level offers" with scenarios {
+  with_tool(() => {
+    stdout = """
+
+      Sun            Mvar      MW  kW lost  Limited by
+      0%    from   -7.805  -0.037     37.1  inverter Mvar limits, inverters asleep
+              to    7.756  -0.039     39.3  inverter Mvar limits, inverters asleep
+      10%   from  -12.780   1.908     92.1  inverter Mvar limits
+              to   11.782   1.906     94.2  inverter Mvar limits
+      20%   from  -12.839   3.901     99.1  inverter Mvar limits
+              to   11.724   3.899    101.1  inverter Mvar limits
+      30%   from  -12.939   5.889    110.9  inverter Mvar limits
+              to   11.627   5.887    112.5  inverter Mvar limits
+      40%   from  -13.080   7.872    127.5  inverter Mvar limits
+              to   11.490   7.871    128.6  inverter Mvar limits
+      50%   from  -13.262   9.851    148.9  inverter Mvar limits
+              to   11.314   9.851    149.3  inverter Mvar limits
+      60%   from  -13.238  11.829    171.3  inverter Mvar limits, inverter ratings
+              to   10.905  11.828    171.8  inverter Mvar limits, inverter ratings
+      70%   from  -11.563  13.821    179.4  inverter ratings, inverter Mvar limits
+              to    9.099  13.822    178.5  inverter ratings, inverter Mvar limits
+      80%   from   -6.311  15.825    174.5  inverter ratings, inverter Mvar limits
+              to    4.034  15.830    170.3  inverter ratings, inverter Mvar limits
+      90%   from   -4.184  16.521    179.0  inverter ratings, inverter Mvar limits
+              to    1.852  16.525    175.0  inverter ratings, inverter Mvar limits
+      100%  from   -4.233  16.819    180.8  inverter ratings, inverter Mvar limits
+              to    1.804  16.823    176.7  inverter ratings, inverter Mvar limits
+
+      Disconnected: spare
+
+      100% ······················░███████████░··························
+       90% ······················░███████████░··························
+       80% ·················░████████████████████░······················
+       70% ·······░████████████████████████████████████████░············
+       60% ····░███████████████████████████████████████████████░········
+       50% ···░█████████████████████████████████████████████████░·······
+       40% ····░████████████████████████████████████████████████░·······
+       30% ····░████████████████████████████████████████████████░·······
+       20% ····░████████████████████████████████████████████████░·······
+       10% ····░█████████████████████████████████████████████████░······
+        0% ··············░███████████████████████████████░··············
+           ┬─────────┬─────────┬─────────┬─────────┬─────────┬─────────┬
+          -15       -10       -5         0         5        10        15 Mvar
+           absorbing       █ offered   ░ partly offered        supplying
+
+      Firm    Mvar   Sun  Limited by
+      from  -4.184   90%  inverter ratings, inverter Mvar limits
+      to     1.804  100%  inverter ratings, inverter Mvar limits
+
+      """
+    input = unlimited_json()
+    expect run_command("range - --firm", input) == CommandResult { stdout }
+  })
+}
+
+test "only the levels that are mapped count as firm, with the run's export limit" with scenarios {
+  with_tool(() => {
+    stdout = """
+
+      Sun            Mvar      MW  Given up  kW lost  Limited by
+      60%   from  -13.238  11.829     0.000    171.3  inverter Mvar limits, inverter ratings
+              to   10.905  11.828     0.000    171.8  inverter Mvar limits, inverter ratings
+      70%   from  -11.563  13.821     0.000    179.4  inverter ratings, inverter Mvar limits
+              to    9.099  13.822     0.000    178.5  inverter ratings, inverter Mvar limits
+      100%  from  -12.802  14.000     2.813    187.2  inverter Mvar limits, inverter ratings
+              to   10.018  14.000     2.815    185.2  inverter Mvar limits, inverter ratings
+
+      Disconnected: spare
+
+      100% ····░█████████████████████████████████████████████░··········
+       70% ·······░████████████████████████████████████████░············
+       60% ····░███████████████████████████████████████████████░········
+           ┬─────────┬─────────┬─────────┬─────────┬─────────┬─────────┬
+          -15       -10       -5         0         5        10        15 Mvar
+           absorbing       █ offered   ░ partly offered        supplying
+
+      Firm     Mvar  Sun  Limited by
+      from  -11.563  70%  inverter ratings, inverter Mvar limits
+      to      9.099  70%  inverter ratings, inverter Mvar limits
+
+      """
+    input = unlimited_json()
+    expect run_command("range - --sun 100 --sun 70 --sun 60 --max-export 14 --firm", input)
+      == CommandResult { stdout }
+  })
+}
+
+test "the firm ends may be equal, and the lowest level that ties is named" with scenarios {
+  with_tool(() => {
+    stdout = """
+
+      Sun            Mvar      MW  kW lost  Limited by
+      50%   from  -13.415  11.345    154.5  inverter Mvar limits
+              to   11.163  11.345    154.8  inverter Mvar limits
+      90%   from   -1.516  18.810    190.0  inverter ratings
+              to   -1.516  18.810    190.0  inverter ratings
+      100%  from   -1.516  18.810    190.0  inverter ratings
+              to   -1.516  18.810    190.0  inverter ratings
+
+      Disconnected: spare
+
+      100% ···························░·································
+       90% ···························░·································
+       50% ···░████████████████████████████████████████████████░········
+           ┬─────────┬─────────┬─────────┬─────────┬─────────┬─────────┬
+          -15       -10       -5         0         5        10        15 Mvar
+           absorbing       █ offered   ░ partly offered        supplying
+
+      Firm    Mvar  Sun  Limited by
+      from  -1.516  90%  inverter ratings
+      to    -1.516  90%  inverter ratings
+
+      """
+    input = unlimited_json().replace(`"peak_mw": 3,`, `"peak_mw": 6,`)
+    expect run_command("range - --firm --sun 100 --sun 50 --sun 90", input)
+      == CommandResult { stdout }
+  })
+}
+
+test "one level's range is firm, with the run's grid voltage and priority" with scenarios {
+  with_tool(() => {
+    stdout = """
+
+      Sun            Mvar      MW  Given up  kW lost  Limited by
+      100%  from  -13.692  13.182     3.631    186.4  inverter Mvar limits
+              to   10.914  13.185     3.631    184.1  inverter Mvar limits
+
+      Disconnected: spare
+
+      100% ···░████████████████████████████████████████████████░········
+           ┬─────────┬─────────┬─────────┬─────────┬─────────┬─────────┬
+          -15       -10       -5         0         5        10        15 Mvar
+           absorbing       █ offered   ░ partly offered        supplying
+
+      Firm     Mvar   Sun  Limited by
+      from  -13.692  100%  inverter Mvar limits
+      to     10.914  100%  inverter Mvar limits
+
+      """
+    input = unlimited_json()
+    expect run_command("range - --sun 100 --grid-voltage 1.03 --reactive-priority --firm", input)
+      == CommandResult { stdout }
+  })
+}
+
+test "nothing is firm if the ends cross, though every level offers something" with scenarios {
+  with_tool(() => {
+    stdout = """
+
+      Sun            Mvar      MW  kW lost  Limited by
+      0%    from    0.275  -0.014     14.1  inverters asleep
+              to    0.275  -0.014     14.1  inverters asleep
+      50%   from  -13.415  11.345    154.5  inverter Mvar limits
+              to   11.163  11.345    154.8  inverter Mvar limits
+      100%  from   -1.516  18.810    190.0  inverter ratings
+              to   -1.516  18.810    190.0  inverter ratings
+
+      Disconnected: spare
+
+      100% ···························░·································
+       50% ···░████████████████████████████████████████████████░········
+        0% ·······························░·····························
+           ┬─────────┬─────────┬─────────┬─────────┬─────────┬─────────┬
+          -15       -10       -5         0         5        10        15 Mvar
+           absorbing       █ offered   ░ partly offered        supplying
+
+      Firm: none
+
+      """
+    input = unlimited_json()
+      .replace(`"peak_mw": 3,`, `"peak_mw": 6,`)
+      .replace(`, "reactive_at_night": false`, "")
+      .replace(`"peak_mw"`, `"reactive_at_night": false, "peak_mw"`)
+    expect run_command("range - --sun 0 --sun 50 --sun 100 --firm", input)
+      == CommandResult { stdout, exit_code: 1 }
+  })
+}
+
+test "nothing is firm if a level offers nothing" with scenarios {
+  with_tool(() => {
+    stdout = """
+
+      Sun            Mvar     MW  kW lost  Limited by
+      50%   from  -13.262  9.851    148.9  inverter Mvar limits
+              to   11.261  9.852    148.5  current in feeder
+      100%           none                  current in feeder
+
+      Disconnected: spare
+
+      100% ·····························································
+       50% ···░█████████████████████████████████████████████████░·······
+           ┬─────────┬─────────┬─────────┬─────────┬─────────┬─────────┬
+          -15       -10       -5         0         5        10        15 Mvar
+           absorbing       █ offered   ░ partly offered        supplying
+
+      Firm: none
+
+      """
+    input = unlimited_json().replace(`"max_amps": 400`, `"max_amps": 220`)
+    expect run_command("range - --sun 50 --sun 100 --firm", input)
+      == CommandResult { stdout, exit_code: 1 }
+  })
+}
+
+test "solve doesn't take --firm" with scenarios {
+  with_tool(() => {
+    result = run_command("solve - --firm", input: unlimited_json())
+    expect result.exit_code == 2 and result.stdout == "" and result.stderr.contains("--firm")
+  })
+}
+
+test "a firm range doesn't start in a gap of another level" with scenarios {
+  with_tool(() => {
+    // The highest of the lowest ends is the night's, but it can't be delivered in full sun.
+    expect run_command("solve meadow.json --sun 100 --mvar -8.063").exit_code == 1
+
+    firm_table = """
+
+      Firm    Mvar   Sun  Limited by
+      from  -8.035  100%  current in south-feeder
+      to     4.896  100%  inverter ratings
+
+      """
+    expect run_command("range meadow.json --firm")
+      == CommandResult { stdout: range_output + firm_table }
+  })
+}
+
+test "a gap splits the firm range in two" with scenarios {
+  with_tool(() => {
+    firm_table = """
+
+      Firm    Mvar   Sun  Limited by
+      from  -8.355  100%  current in south-feeder
+      to    -8.257  100%  current in south-feeder
+      from  -8.035  100%  current in south-feeder
+      to     4.896  100%  inverter ratings
+
+      """
+    command = "range meadow.json --sun 50 --sun 100"
+    expect run_command("{command} --firm")
+      == CommandResult { stdout: run_command(command).stdout + firm_table }
+  })
+}
+
+test "JSON gains firm and nothing else, and each end is a copy with its level" with scenarios {
+  with_tool(() => {
+    command = "range - --sun 100 --sun 90 --sun 50 --json"
+    plain = json.parse(run_command(command, input: unlimited_json()).stdout)
+    result = run_command("{command} --firm", input: unlimited_json())
+    expect result.exit_code == 0
+    expect plain.root().entries().map(member => member.name) == ["levels", "disconnected"]
+
+    from = plain.at("levels").item(1).at("ranges").item(0).at("from").json().trim_suffix("}")
+    to = plain.at("levels").item(2).at("ranges").item(0).at("to").json().trim_suffix("}")
+    added = `"firm":[{"from":` + from + `,"sun_percent":90},"to":` + to + `,"sun_percent":100}}]`
+    expect json.equals(result.stdout, plain.root().json().trim_suffix("}") + ",{added}}")
+  })
+}
+
+test "JSON has an empty list if nothing is firm" with scenarios {
+  with_tool(() => {
+    input = unlimited_json().replace(`"max_amps": 400`, `"max_amps": 220`)
+    result = run_command("range - --sun 50 --sun 100 --firm --json", input)
+    expect result.exit_code == 1 and json.parse(result.stdout).at("firm").json() == "[]"
+  })
+}
