@@ -51,7 +51,7 @@ spec fn is_refused(circuit: Network, sun: Sunshine, kvar: Int, by_limits: [Limit
     and point.operate(circuit, sun, kvar).limits(circuit) == by_limits
 }
 
-spec fn is_shown(bands: [Band], kvar: Int) -> Bool {
+pub spec fn is_shown(bands: [Band], kvar: Int) -> Bool {
   any band in bands { band.low.kvar <= kvar <= band.high.kvar }
 }
 
