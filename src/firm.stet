@@ -57,6 +57,7 @@ pub fn ranges(levels: [Capability]) -> List<Range> {
       if is_always_shown(levels, levels.size, kvar) { is_firm(found, kvar) }
     }
 
+    // Whatever is left is offered by each level so far.
     invariant every kvar: Int {
       if is_firm(found, kvar) { is_always_shown(levels, i, kvar) }
     }
