@@ -67,13 +67,26 @@ def check_level(level, *options):
     check_end(level["sun_percent"], level["ranges"][-1]["to"], 0.001, options)
 
 
+def check_firm_end(end, side, levels):
+    [level] = [level for level in levels if level["sun_percent"] == end["sun_percent"]]
+    assert end in [{**band[side], "sun_percent": level["sun_percent"]} for band in level["ranges"]]
+    for level in levels:
+        run(0, "solve", f"--sun={level['sun_percent']}", f"--mvar={end['mvar']:.3f}")
+
+
 with open("farm.json", "w") as file:
     json.dump(make_farm(), file)
 
-levels = run(0, "range")["levels"]
+report = run(0, "range", "--firm")
+levels = report["levels"]
 assert len(levels) == 11
 for level in levels:
     check_level(level)
+
+assert report["firm"]
+for firm in report["firm"]:
+    for side in ["from", "to"]:
+        check_firm_end(firm[side], side, levels)
 
 limit_mw = 2 * FIELDS
 options = [f"--max-export={limit_mw}", "--reactive-priority"]
