@@ -7,6 +7,7 @@ Build it with `stet release -o out/solarflow`, and then:
     out/solarflow solve examples/meadow.json --sun 80 --mvar -4
     out/solarflow range examples/meadow.json
     out/solarflow range examples/meadow.json --sun 50 --sun 100 --grid-voltage 1.05 --json
+    out/solarflow range examples/meadow.json --firm
     out/solarflow range examples/oversized.json --max-export 16 --reactive-priority
 
 - `solve` asks for `--mvar` at the grid's bus, and reports the voltages, currents, losses, taps and inverters ([its output](examples/meadow-solve.txt)). Positive Mvar are supplied to the grid, and negative are absorbed.
@@ -20,7 +21,18 @@ A level can have several ranges. Here a feeder is overloaded until the tap takes
           from   -8.035  15.571    429.4  current in south-feeder
             to    4.896  15.587    412.7  inverter ratings
 
-The exit code is 0 if the point is offered, or every level offers something, and 1 if not. It's 2 for bad input, and 3 if the output couldn't be written.
+The exit code is 0 if the point is offered, or every level offers something, and 1 if not. With `--firm`, it's 0 if there's a firm range, and 1 if not. It's 2 for bad input, and 3 if the output couldn't be written.
+
+## The firm range
+`range --firm` adds the Mvar that the farm offers at every level that's mapped in that run, with that run's other options. Sunshine between those levels isn't tried. For meadow.json, it ends the report with:
+
+    Firm    Mvar   Sun  Limited by
+    from  -8.035  100%  current in south-feeder
+    to     4.896  100%  inverter ratings
+
+It runs from the highest of the levels' lowest ends to the lowest of their highest ends. `Sun` is the level that sets the end, or the lowest of those that tie. What falls in any level's gap isn't firm, so a gap can move an end or split the range into several. Here the night's end is -8.063, but that's in the gap above. If nothing is left, the report says `Firm: none`.
+
+JSON gains `firm`, a list like a level's `ranges`, in which each end also has its `sun_percent`.
 
 ## Giving up megawatts
 By default an inverter makes all that the sun gives, so one that's full offers no Mvar. Two options change that, on both commands:
@@ -55,6 +67,7 @@ A farm is a JSON file such as [meadow.json](examples/meadow.json), or `-` for st
 - A point that settles is refused only if it misses the request or breaks a bound, and the voltages and currents that it names are exactly those out of bounds.
 - Both ends of each range are offered, and the request one kvar further out is refused, by the limits that are named.
 - The map is right about 65 evenly spaced requests, which span the inverters' total rating in both directions.
+- A request is in a firm range exactly when the map shows it at every level. Each firm end is an end that the map has at the level that's named, on the same side and with the same limits.
 
 **Checked on every call,** with a proof that the check can't be skipped or loosened: an offered point balances power at every bus to 10 VA, meets the request to half a kvar, and has every voltage and current in bounds. It exports no more than the limit, and is at the limit if a ceiling turns it down, both to half a kW. A refused point that has voltages balances and keeps the limit too.
 
@@ -64,6 +77,7 @@ A farm is a JSON file such as [meadow.json](examples/meadow.json), or `-` for st
 - That every other request in a range is offered, and no range is missed. The search bisects wherever neighbors differ in their verdict or in any step that the taps take, or a voltage or a current is heading for its bound between them. Tests put bounds at the peaks and troughs of generated farms, and where their taps briefly rest differently. Between two requests that agree, it could still miss a tap step where a voltage peaks less than about 0.00001 per unit past its deadband (which it does look for under priority), a stretch where nothing converges, or a curve that turns twice. `solve` checks any one request.
 - What the inverters deliver within their limits: sleeping at night, and how they share a request. That they're blamed only once they have all run out.
 - That they share one ceiling, that it's the highest, and that priority raises them in the direction that's needed, and just enough. A plain model gives generated farms a ceiling and a fraction, and the controller has to reach the same export. Where several settings give that export, it may find another of them. That happens with a limit just under what the farm would export anyway, or with a limit and priority close to the inverters' utmost, where it can also miss a peak of about ten kvar.
+- Which level is named when several tie for a firm end, and that firm ranges come in order and don't touch, both against a plain model. That `--firm` changes nothing else in the report. A firm range is only as sure as the map that it comes from.
 - That the search ends, what's named when a level offers nothing, the MW, losses and MW given up at a range's ends, reading the file, and the reports.
 
 ## Speed
