@@ -58,23 +58,25 @@ A farm is a JSON file such as [meadow.json](examples/meadow.json), or `-` for st
 [NOTES.md](NOTES.md) has the modeling choices, which you should read before you rely on a result.
 
 ## How far to trust it
-**Proved,** for every input on which the calculation returns. The proofs start from the farm once it's read, and stop before the reports are laid out.
+**Proved,** for every input on which the calculation returns. The proofs start once the farm and the options are read, and stop before the reports and the exit code.
 - A tap moves at most one whole step in a round, and never leaves its range.
 - Taps are found to be hunting exactly when they would go back to earlier positions, and the sequence that's found really repeats. At an offered point, no tap is about to move.
 - No inverter makes less than 0 MW or more than its sunshine gives, or exceeds its Mvar limits, or its rating by more than a part in a trillion. What it's said to give up is that sunshine less what it makes.
-- Unless the export is at its limit, every inverter makes all that its sunshine gives, or else there's priority and they have all used up their spare room in one direction.
+- MW are given up only when the export is at its limit, to half a kW, or under priority once no inverter has spare room left in one direction. That priority gives up no more than it needs is only tested.
 - The circuit that's solved has exactly the equipment that's switched on and has a path to the grid, on the buses that you listed. Its buses, cables and inverters have the bounds that you listed, and the grid has its export limit.
 - A point that settles is refused only if it misses the request or breaks a bound, and the voltages and currents that it names are exactly those out of bounds.
 - Both ends of each range are offered, and the request one kvar further out is refused, by the limits that are named.
-- The map is right about 65 evenly spaced requests, which span the inverters' total rating in both directions.
+- The map agrees with `solve` on 65 evenly spaced requests, which span the inverters' total rating in both directions.
 - A request is in a firm range exactly when the map shows it at every level. Each firm end is an end that the map has at the level that's named, on the same side and with the same limits.
 
-**Checked on every call,** with a proof that the check can't be skipped or loosened: an offered point balances power at every bus to 10 VA, meets the request to half a kvar, and has every voltage and current in bounds. It exports no more than the limit, and is at the limit if a ceiling turns it down, both to half a kW. A refused point that has voltages balances and keeps the limit too.
+No proof says that a refused request is really beyond the farm. The solver may find no flow, or one with collapsed voltages, where the farm has a good one. Today it does both on some farms that have one inverter much smaller than the rest ([REVIEWS.md](REVIEWS.md)). So doubt a range that ends at "no convergence", and a refusal that shows a voltage near 0.
+
+**Checked on every call,** with a proof that the check can't be skipped or loosened: an offered point balances power at every bus to 10 VA, meets the request to half a kvar, and has every voltage and current in bounds. It exports no more than the limit, to half a kW. A refused point that has voltages balances and keeps the limit too.
 
 **Only tested:**
 - The electrical formulas behind that check, a transformer's rated currents, and giving each transformer its tap. Solutions and verdicts of generated farms are judged by a separate model in volts and ohms, and small cases by closed forms.
-- That "no convergence" is true. No proof says that any point converges. Newton's method is compared with a separate solver, on grids as weak as 1.5 times the inverters' MVA, with taps up to 24% from nominal. It can miss a solution at the edge of collapse, even one that's in bounds. That's where a further Mvar from the inverters reaches the grid as less than a tenth, or as several, which takes a great deal of cable charging. With about 100 km of 33 kV cable on a grid of twice the farm's MVA, a range can end half an Mvar early. It can also miss one far above nominal voltage, or under priority, one near collapse at about 0.8 per unit.
-- That every other request in a range is offered, and no range is missed. The search bisects wherever neighbors differ in their verdict or in any step that the taps take, or a voltage or a current is heading for its bound between them. Tests put bounds at the peaks and troughs of generated farms, and where their taps briefly rest differently. Between two requests that agree, it could still miss a tap step where a voltage peaks less than about 0.00001 per unit past its deadband (which it does look for under priority), a stretch where nothing converges, or a curve that turns twice. `solve` checks any one request.
+- That "no convergence" is true. Newton's method is compared with a separate solver, on grids as weak as 1.5 times the inverters' MVA, with taps up to 24% from nominal. Besides the bugs in REVIEWS.md, it can miss a solution at the edge of collapse, even one that's in bounds. That's where a further Mvar from the inverters reaches the grid as less than a tenth, or as several, which takes a great deal of cable charging. With about 100 km of 33 kV cable on a grid of twice the farm's MVA, a range can end half an Mvar early. It can also miss one far above nominal voltage, or under priority, one near collapse at about 0.8 per unit.
+- That every other request in a range is offered, and no range is missed. The search bisects wherever neighbors differ in their verdict or in any step that the taps take, or a voltage or a current is heading for its bound between them. Tests put bounds at the peaks and troughs of generated farms, and where their taps briefly rest differently. Between two requests that agree, it could still miss a tap step where a voltage peaks less than about 0.00001 per unit past its deadband (which it does look for under priority), a stretch where the solver goes wrong, or a curve that turns twice. `solve` checks any one request.
 - What the inverters deliver within their limits: sleeping at night, and how they share a request. That they're blamed only once they have all run out.
 - That they share one ceiling, that it's the highest, and that priority raises them in the direction that's needed, and just enough. A plain model gives generated farms a ceiling and a fraction, and the controller has to reach the same export. Where several settings give that export, it may find another of them. That happens with a limit just under what the farm would export anyway, or with a limit and priority close to the inverters' utmost, where it can also miss a peak of about ten kvar.
 - Which level is named when several tie for a firm end, and that firm ranges come in order and don't touch, both against a plain model. That `--firm` changes nothing else in the report. A firm range is only as sure as the map that it comes from.
