@@ -54,3 +54,38 @@ These are known gaps, which could put a wrong figure on the operator's form.
 - The other gaps that README.md names: 60 to 120 km of cable on a grid of twice the farm's MVA, and a limit just under the natural export. Neither gave an answer that I could fault.
 - Odd numbers and options, control characters in names, a file cut short, a repeated field, a byte order mark, the program's own output as input, and a full disk.
 - Speed, which is as README.md says. 200 inverters took 4 s, or 14 s with a limit and priority, and 40 with a controlled tap each took 17 s.
+
+## 2027-01-08, second review, at 9f66ca0
+The code is as it was, so bugs 1 and 2 still stand. This review looked mostly at weak grids under a limit or priority, and at the printed reports. It found one more bug.
+
+### Bug 3: under `--reactive-priority`, `range` and `solve` can run forever
+A 3 MVA farm at the end of 25 km of cable, on a grid of 1.5 times its MVA:
+
+    {"frequency_hz": 50,
+     "grid": {"bus": "grid", "voltage_pu": 0.97, "short_circuit_mva": 4.5, "x_over_r": 2},
+     "buses": [{"name": "grid", "kv": 33}, {"name": "site", "kv": 33}, {"name": "lv", "kv": 0.69}],
+     "cables": [{"name": "line", "from": "grid", "to": "site", "km": 25,
+       "r_ohm_per_km": 0.16, "x_ohm_per_km": 0.12, "c_nf_per_km": 200, "max_amps": 400}],
+     "transformers": [{"name": "tx", "high": "site", "low": "lv", "mva": 3.6, "impedance_percent": 6, "load_loss_kw": 30}],
+     "inverters": [{"name": "pv", "bus": "lv", "mva": 3, "peak_mw": 2.1}]}
+
+| Command | Right answer | What it did |
+|-|-|-|
+| `range --reactive-priority --firm` | Firm from -0.171 to 0.060, in well under a second. | Printed nothing, and was still running when I stopped it after 500 s. |
+| `range --reactive-priority --sun 40` | From -0.462 to 0.339. | Hadn't returned in 2 s. Nor had 41%, 42% or 45%, though 39% and 50% return at once. |
+| `solve --reactive-priority --sun 40 --mvar 8.835` | Not offered, at once, as 8.834 and 8.836 are. | Hadn't returned in 20 s. |
+
+Those ranges are what the program gives without priority, in 0.01 s. Priority can't change them, since the inverter has room to spare at their ends, and it doesn't change the ends of the other ten levels. README.md says that priority takes three to ten times as long.
+
+It happened to about one map in a thousand, with or without an export limit, and always on a weak grid. The strongest was 2.5 times the farm's MVA, and I never saw it at 3 times or more. Most of those farms had 10 km of cable or more.
+
+### For the owner to decide
+- **Should the program warn of a grid that's weaker than it's tested on?** README.md names this gap: the solver is tested down to 1.5 times the farm's MVA, and the map can miss a stretch where it goes wrong. Below that, the map can promise too much, as well as too little. In the farm above, give the grid `"short_circuit_mva": 5, "x_over_r": 3` and no `voltage_pu`, the cable 10 km at 0.2 ohm, the transformer 6 MVA and 50 kW, and the inverter 5 MVA and 6 MW. Then `range --sun 80 --firm` is firm from 0.863 to 0.979, but `solve` refuses 67 of those 117 requests, all from 0.864 to 0.932. The end at 0.863 is past the point of collapse: the same inverter output also gives a flow with `lv` at 1.21 per unit, where the report shows 0.96. I saw such ranges only on grids of at most the farm's own MVA.
+
+### What else I tried, with no bug found
+- 21,330 requests built from a known answer. A separate solver took a ceiling and a fraction, with or without priority, and found a point in bounds. The program offered every one, and none exported over 10 kW less. Taps were fixed.
+- About 1,800 farms, each rewritten four ways that shouldn't move its ranges: shuffled with its cables reversed, with an inverter and a transformer split into twins, with a 1 m link at the grid's bus, and 50 times as large. No end moved by more than the rounding.
+- The text table and every cell of the chart against the JSON, on 1,500 farms. The MW, losses and MW given up at their ends agree with the separate solver, apart from the weak grids above.
+- What's named when a level offers nothing, an infinite grid exactly at its bus's bound, and the main breaker open.
+- A file reached through a link or a pipe, a folder, UTF-16, Windows line ends, the same farm twice in one file, and wide characters in names.
+- Speed with 50 and 100 inverters on weak grids, under a limit and priority: at most 4 s.
