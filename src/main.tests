@@ -663,3 +663,66 @@ test "JSON has an empty list if nothing is firm" with scenarios {
     expect result.exit_code == 1 and json.parse(result.stdout).at("firm").json() == "[]"
   })
 }
+
+test "the firm range holds between the levels that are shown, and may name one of those"
+    with scenarios {
+  set_time_limit(120s)
+  with_tool(() => {
+    firm_table = """
+
+      Firm    Mvar  Sun  Limited by
+      from  -6.121  81%  inverter ratings, inverter Mvar limits
+      to     3.833  81%  inverter ratings, inverter Mvar limits
+
+      """
+    command = "range oversized.json --max-export 16"
+    expect run_command("{command} --firm")
+      == CommandResult { stdout: run_command(command).stdout + firm_table }
+  })
+}
+
+test "one firm end may be at a level that's shown, and the other at one that isn't" with scenarios {
+  set_time_limit(120s)
+  with_tool(() => {
+    firm_table = """
+
+      Firm    Mvar  Sun  Limited by
+      from  -8.063   0%  inverter Mvar limits, inverters asleep
+      to     6.178  97%  inverter ratings
+
+      """
+    command = "range meadow.json --max-export 15"
+    expect run_command("{command} --firm")
+      == CommandResult { stdout: run_command(command).stdout + firm_table }
+  })
+}
+
+// Only "a" has Mvar. The sun fills it at 85%, and just above that the export limit frees it again.
+const pinched_json = """
+  \{"frequency_hz": 50, "grid": \{"bus": "grid", "max_export_mw": 13.55},
+   "buses": [\{"name": "grid", "kv": 33}, \{"name": "field", "kv": 33}],
+   "cables": [\{"name": "line", "from": "grid", "to": "field", "km": 1,
+     "r_ohm_per_km": 0, "x_ohm_per_km": 0.1, "max_amps": 400}],
+   "inverters": [
+     \{"name": "a", "bus": "field", "mva": 5, "peak_mw": 5.9},
+     \{"name": "b", "bus": "field", "mva": 20, "peak_mw": 10,
+      "max_supply_mvar": 0, "max_absorb_mvar": 0}]}
+  """
+
+test "a level that isn't shown counts in JSON and in the exit code" with scenarios {
+  set_time_limit(120s)
+  with_tool(() => {
+    report = json.parse(run_command("range - --firm --json", input: pinched_json).stdout)
+    plain = json.parse(run_command("range - --json", input: pinched_json).stdout)
+    alone = json.parse(run_command("range - --sun 85 --firm --json", input: pinched_json).stdout)
+    expect report.at("levels").json() == plain.at("levels").json()
+    expect report.at("firm").json() == alone.at("firm").json()
+    expect report.at("firm").item(0).at("to").at("mvar").float() == -0.017
+
+    // At night it then offers only 0.
+    input = pinched_json.replace(`"peak_mw": 5.9`, `"peak_mw": 5.9, "reactive_at_night": false`)
+    result = run_command("range - --firm", input)
+    expect result.exit_code == 1 and result.stdout.ends_with("\nFirm: none\n")
+    expect run_command("range - --sun 0 --sun 80 --sun 90 --firm", input).exit_code == 0
+  })
+}
