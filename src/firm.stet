@@ -11,7 +11,7 @@ spec fn covers(range: Range, kvar: Int) -> Bool {
   range.low.edge.kvar <= kvar <= range.high.edge.kvar
 }
 
-spec fn is_firm(found: [Range], kvar: Int) -> Bool {
+pub spec fn is_firm(found: [Range], kvar: Int) -> Bool {
   any range in found { covers(range, kvar) }
 }
 

@@ -4,7 +4,7 @@ import io
 import json { Json }
 import parallel
 import system
-import ./capability { Capability }
+import ./capability { Capability, is_shown }
 import ./chart
 import ./dispatch { Sunshine }
 import ./farm
@@ -90,9 +90,24 @@ fn Solve.answer(self, circuit: Network, as_json: Bool) -> Answer {
   }
 }
 
-fn Range.answer(self, circuit: Network, as_json: Bool) -> Answer {
+// The levels that the map shows, and the firm ranges if they were asked for.
+data Findings { levels: List<Capability>, firm_ranges: List<firm.Range>? }
+
+fn Range.findings(self, circuit: Network) -> Findings {
+  // Without --sun, a request is firm exactly when the map for each whole percent would show it.
+  claim if @shows_firm and @sun.is_empty() {
+    result.firm_ranges is some(found) and every kvar: Int {
+      firm.is_firm(found, kvar)
+        == every percent in 0..=100 { is_shown(Capability(circuit, F64(percent)).bands, kvar) }
+    }
+  }
+
   levels = parallel.map(@levels(), sun => Capability(circuit, sun))
-  firm_ranges = if @shows_firm { some(firm.ranges(levels)) } else { none }
+  Findings { firm_ranges: if @shows_firm { some(firm.ranges(levels)) } else { none }, levels }
+}
+
+fn Range.answer(self, circuit: Network, as_json: Bool) -> Answer {
+  Findings { levels, firm_ranges } = @findings(circuit)
   report = range_report.Report(circuit, levels, firm_ranges)
   Answer {
     text: if as_json {
