@@ -1,8 +1,5 @@
 # Notes
 
-## Open questions
-- **What if a level has a gap inside the firm range?** Taken as not firm, since rule 7 outranks the ticket's formula, which looks only at each level's outermost ends. The gap is cut out, which can move an end inward, leave several firm ranges, or leave none. For examples/meadow.json the formula starts at -8.063 Mvar, which overloads a feeder in full sun, so the firm range starts at -8.035. If the operator's form takes only one range, which of several should it get? They're all listed for now.
-
 ## Rules that must always hold
 1. A point is offered only if it converged, with every voltage and current in bounds.
 2. The voltages and losses that I'm shown obey the circuit laws for the farm that I listed.
@@ -13,8 +10,9 @@
 7. If the map shows a range, the farm can deliver it, and the limit that's named is what stops it going further. README.md gives the limits of the search.
 8. An offered point never exports more than the limit, to half a kW.
 9. No megawatt is given up needlessly: only while the export is at its limit, to half a kW, or under priority when no inverter has spare room left in the direction that's needed.
-10. Each firm end is an end that the map shows at the level that's named, with the same limits.
+10. Each firm end is an end that `range` gives at the level that's named, with the same limits.
 11. `--firm` changes nothing else in the report.
+12. Without `--sun`, a request is firm exactly when `range` offers it at every whole percent of sun.
 
 ## Other rules
 - The three phases are balanced. Angles are measured from the grid's source, and leave out the shifts of transformers' vector groups.
@@ -39,4 +37,4 @@
 - Buses have different names, and so do all cables, transformers and inverters. A cable joins buses of the same `kv`.
 - A file is refused for a quantity above 1,000,000, a size or rating below 0.000001, a voltage above 2 per unit, a tap position beyond ±1,000, or a branch of less than 1e-10 per unit on 1 MVA.
 - The text of `range` names at most four limits in a row, and counts the rest. JSON has them all.
-- The firm range runs from the highest of the mapped levels' lowest ends to the lowest of their highest ends, less any level's gaps. If several levels tie for an end, the lowest is named. An end at a gap is named only where the gap cuts something out.
+- What's in a level's gap isn't firm, and all the firm ranges are listed, for the engineer to choose from. If several levels tie for an end, the lowest is named. An end at a gap is named only where the gap cuts something out.

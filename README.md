@@ -24,13 +24,13 @@ A level can have several ranges. Here a feeder is overloaded until the tap takes
 The exit code is 0 if the point is offered, or every level offers something, and 1 if not. With `--firm`, it's 0 if there's a firm range, and 1 if not. It's 2 for bad input, and 3 if the output couldn't be written.
 
 ## The firm range
-`range --firm` adds the Mvar that the farm offers at every level that's mapped in that run, with that run's other options. Sunshine between those levels isn't tried. For meadow.json, it ends the report with:
+`range --firm` adds the Mvar that the farm offers at every whole percent of sun from 0 to 100, with that run's other options. Sunshine between whole percents isn't tried. With `--sun`, only the levels that you name count. For meadow.json, it ends the report with:
 
     Firm    Mvar   Sun  Limited by
     from  -8.035  100%  current in south-feeder
     to     4.896  100%  inverter ratings
 
-It runs from the highest of the levels' lowest ends to the lowest of their highest ends. `Sun` is the level that sets the end, or the lowest of those that tie. What falls in any level's gap isn't firm, so a gap can move an end or split the range into several. Here the night's end is -8.063, but that's in the gap above. If nothing is left, the report says `Firm: none`.
+It runs from the highest of the levels' lowest ends to the lowest of their highest ends. `Sun` is the level that sets the end, or the lowest of those that tie. The map still shows every 10%, so that level may not be on it, and `range` with that `--sun` gives the same end. What falls in any level's gap isn't firm, so a gap can move an end or split the range into several. Here the night's end is -8.063, but that's in the gap above. If nothing is left, the report says `Firm: none`.
 
 JSON gains `firm`, a list like a level's `ranges`, in which each end also has its `sun_percent`.
 
@@ -67,7 +67,7 @@ A farm is a JSON file such as [meadow.json](examples/meadow.json), or `-` for st
 - A point that settles is refused only if it misses the request or breaks a bound, and the voltages and currents that it names are exactly those out of bounds.
 - Both ends of each range are offered, and the request one kvar further out is refused, by the limits that are named.
 - The map agrees with `solve` on 65 evenly spaced requests, which span the inverters' total rating in both directions.
-- A request is in a firm range exactly when the map shows it at every level. Each firm end is an end that the map has at the level that's named, on the same side and with the same limits.
+- Without `--sun`, a request is firm exactly when the map of each whole percent of sun has it. From any levels, the firm ranges have just what they all offer, and each end is an end that the map has at the level that's named, on the same side and with the same limits.
 
 No proof says that a refused request is really beyond the farm. The solver may find no flow, or one with collapsed voltages, where the farm has a good one. Today it does both on some farms that have one inverter much smaller than the rest ([REVIEWS.md](REVIEWS.md)). So doubt a range that ends at "no convergence", and a refusal that shows a voltage near 0.
 
@@ -79,7 +79,7 @@ No proof says that a refused request is really beyond the farm. The solver may f
 - That every other request in a range is offered, and no range is missed. The search bisects wherever neighbors differ in their verdict or in any step that the taps take, or a voltage or a current is heading for its bound between them. Tests put bounds at the peaks and troughs of generated farms, and where their taps briefly rest differently. Between two requests that agree, it could still miss a tap step where a voltage peaks less than about 0.00001 per unit past its deadband (which it does look for under priority), a stretch where the solver goes wrong, or a curve that turns twice. `solve` checks any one request.
 - What the inverters deliver within their limits: sleeping at night, and how they share a request. That they're blamed only once they have all run out.
 - That they share one ceiling, that it's the highest, and that priority raises them in the direction that's needed, and just enough. A plain model gives generated farms a ceiling and a fraction, and the controller has to reach the same export. Where several settings give that export, it may find another of them. That happens with a limit just under what the farm would export anyway, or with a limit and priority close to the inverters' utmost, where it can also miss a peak of about ten kvar.
-- Which level is named when several tie for a firm end, and that firm ranges come in order and don't touch, both against a plain model. That `--firm` changes nothing else in the report. A firm range is only as sure as the map that it comes from.
+- Which level is named when several tie for a firm end, and that firm ranges come in order and don't touch, both against a plain model. That with `--sun` just the named levels count, and that `--firm` changes nothing else in the report. A firm range is only as sure as the map that it comes from.
 - That the search ends, what's named when a level offers nothing, the MW, losses and MW given up at a range's ends, reading the file, and the reports.
 
 ## Speed

@@ -35,7 +35,7 @@ data Solve {
 
 data Range {
   sun: List<Sunshine> = [],  // a level to map, in place of every 10%
-  shows_firm: Bool,          // also give the range that all of these levels offer
+  shows_firm: Bool,          // also give the range that every 1% offers, or each level you name
 }
 
 Options is cli.Cli {
@@ -65,7 +65,7 @@ fn load(file: cli.FileOrDash, options: Options) -> Network {
   Network(site, options.reactive_priority)
 }
 
-fn Range.levels(self) -> List<Sunshine> {
+fn Range.shown_levels(self) -> List<Sunshine> {
   if @sun.is_empty() {
     return [0.0, 10.0, 20.0, 30.0, 40.0, 50.0, 60.0, 70.0, 80.0, 90.0, 100.0]
   }
@@ -73,6 +73,15 @@ fn Range.levels(self) -> List<Sunshine> {
   var levels = @sun.sorted_by(level => level)
   levels.dedup()
   levels
+}
+
+// A farm may be at its tightest between two levels that are shown, so more count as firm.
+fn Range.mapped_levels(self) -> List<Sunshine> {
+  if @shows_firm and @sun.is_empty() {
+    List.filled_by(101, percent => F64(percent))
+  } else {
+    @shown_levels()
+  }
 }
 
 fn run(options: Options) -> Answer {
@@ -102,8 +111,12 @@ fn Range.findings(self, circuit: Network) -> Findings {
     }
   }
 
-  levels = parallel.map(@levels(), sun => Capability(circuit, sun))
-  Findings { firm_ranges: if @shows_firm { some(firm.ranges(levels)) } else { none }, levels }
+  mapped = parallel.map(@mapped_levels(), sun => Capability(circuit, sun))
+  shown = @shown_levels()
+  Findings {
+    levels: mapped.filter(level => shown.has(level.sun)),
+    firm_ranges: if @shows_firm { some(firm.ranges(mapped)) } else { none },
+  }
 }
 
 fn Range.answer(self, circuit: Network, as_json: Bool) -> Answer {

@@ -397,6 +397,7 @@ fn unlimited_json() -> Text {
 }
 
 test "--firm adds the range that every level offers" with scenarios {
+  set_time_limit(120s)
   with_tool(() => {
     stdout = """
 
@@ -442,7 +443,7 @@ test "--firm adds the range that every level offers" with scenarios {
            absorbing       █ offered   ░ partly offered        supplying
 
       Firm    Mvar   Sun  Limited by
-      from  -4.184   90%  inverter ratings, inverter Mvar limits
+      from  -4.164   86%  inverter ratings, inverter Mvar limits
       to     1.804  100%  inverter ratings, inverter Mvar limits
 
       """
@@ -451,7 +452,7 @@ test "--firm adds the range that every level offers" with scenarios {
   })
 }
 
-test "only the levels that are mapped count as firm, with the run's export limit" with scenarios {
+test "with --sun, only those levels count as firm, with the run's export limit" with scenarios {
   with_tool(() => {
     stdout = """
 
@@ -608,6 +609,7 @@ test "solve doesn't take --firm" with scenarios {
 }
 
 test "a firm range doesn't start in a gap of another level" with scenarios {
+  set_time_limit(120s)
   with_tool(() => {
     // The highest of the lowest ends is the night's, but it can't be delivered in full sun.
     expect run_command("solve meadow.json --sun 100 --mvar -8.063").exit_code == 1

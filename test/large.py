@@ -19,11 +19,11 @@ def transformer(name, high, low, mva, impedance_percent):
             "impedance_percent": impedance_percent, "load_loss_kw": 5 * mva}
 
 
-def make_farm():
+def write_farm(fields):
     buses, cables, transformers, inverters = [{"name": "grid", "kv": 400}], [], [], []
     tap = {"lowest": -10, "highest": 10, "step_percent": 1.25,
            "control": {"min_pu": 0.99, "max_pu": 1.01}}
-    for i in range(FIELDS):
+    for i in range(fields):
         collector = f"collector{i // FIELDS_PER_COLLECTOR}"
         if i % FIELDS_PER_COLLECTOR == 0:
             buses.append({"name": collector, "kv": 33})
@@ -39,8 +39,10 @@ def make_farm():
         inverters.append({"name": f"inverter{i}", "bus": f"lv{i}", "mva": 4,
                           "peak_mw": 3.3 + i % 13 / 20})
 
-    return {"frequency_hz": 50, "grid": {"bus": "grid", "short_circuit_mva": 60 * FIELDS},
+    farm = {"frequency_hz": 50, "grid": {"bus": "grid", "short_circuit_mva": 60 * fields},
             "buses": buses, "cables": cables, "transformers": transformers, "inverters": inverters}
+    with open("farm.json", "w") as file:
+        json.dump(farm, file)
 
 
 def run(exit_code, *arguments):
@@ -67,26 +69,32 @@ def check_level(level, *options):
     check_end(level["sun_percent"], level["ranges"][-1]["to"], 0.001, options)
 
 
-def check_firm_end(end, side, levels):
+def check_firm_end(end, side, levels, options):
     [level] = [level for level in levels if level["sun_percent"] == end["sun_percent"]]
     assert end in [{**band[side], "sun_percent": level["sun_percent"]} for band in level["ranges"]]
     for level in levels:
-        run(0, "solve", f"--sun={level['sun_percent']}", f"--mvar={end['mvar']:.3f}")
+        run(0, "solve", *options, f"--sun={level['sun_percent']}", f"--mvar={end['mvar']:.3f}")
 
 
-with open("farm.json", "w") as file:
-    json.dump(make_farm(), file)
+def check_firm(ranges, levels, *options):
+    assert ranges
+    for firm in ranges:
+        for side in ["from", "to"]:
+            check_firm_end(firm[side], side, levels, options)
 
-report = run(0, "range", "--firm")
+
+def named(percents):
+    return [f"--sun={percent}" for percent in percents]
+
+
+write_farm(FIELDS)
+report = run(0, "range", "--firm", *named(range(0, 101, 10)))
 levels = report["levels"]
 assert len(levels) == 11
 for level in levels:
     check_level(level)
 
-assert report["firm"]
-for firm in report["firm"]:
-    for side in ["from", "to"]:
-        check_firm_end(firm[side], side, levels)
+check_firm(report["firm"], levels)
 
 limit_mw = 2 * FIELDS
 options = [f"--max-export={limit_mw}", "--reactive-priority"]
@@ -94,3 +102,11 @@ options = [f"--max-export={limit_mw}", "--reactive-priority"]
 check_level(level, *options)
 assert abs(level["ranges"][0]["from"]["export_mw"] - limit_mw) <= 0.0005
 assert level["ranges"][-1]["to"]["mvar"] > levels[-1]["ranges"][-1]["to"]["mvar"]
+
+# Every whole percent takes nine times as long, so this farm is smaller.
+write_farm(30)
+report = run(0, "range", "--firm", "--max-export=105")
+levels = run(0, "range", "--max-export=105", *named(range(101)))["levels"]
+assert report["levels"] == levels[::10]
+check_firm(report["firm"], levels, "--max-export=105")
+assert report["firm"][-1]["to"]["sun_percent"] % 10 != 0
