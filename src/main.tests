@@ -728,3 +728,117 @@ test "a level that isn't shown counts in JSON and in the exit code" with scenari
     expect run_command("range - --sun 0 --sun 80 --sun 90 --firm", input).exit_code == 0
   })
 }
+
+// A field that may only absorb, beside a small roof.
+const absorber_json = """
+  \{"frequency_hz": 50, "grid": \{"bus": "grid"},
+   "buses": [\{"name": "grid", "kv": 33}, \{"name": "big", "kv": 0.69},
+     \{"name": "small", "kv": 0.4}],
+   "transformers": [
+     \{"name": "big-tx", "high": "grid", "low": "big", "mva": 11, "impedance_percent": 6,
+      "load_loss_kw": 80},
+     \{"name": "small-tx", "high": "grid", "low": "small", "mva": 0.25, "impedance_percent": 6,
+      "load_loss_kw": 3}],
+   "inverters": [
+     \{"name": "field", "bus": "big", "mva": 10, "peak_mw": 8, "max_supply_mvar": 0},
+     \{"name": "roof", "bus": "small", "mva": 0.2, "peak_mw": 0.16}]}
+  """
+
+test "a field that may only absorb does so up to its rating, beside a small roof" with scenarios {
+  with_tool(() => {
+    stdout = """
+
+      Sun           Mvar     MW  kW lost  Limited by
+      50%   from  -9.958  4.005     75.3  inverter ratings
+              to   0.088  4.068     12.3  inverter Mvar limits, inverter ratings
+      100%  from  -6.704  8.088     72.2  inverter ratings
+              to  -0.232  8.116     43.7  inverter Mvar limits, inverter ratings
+
+      100% ·············░███████████████░·······························
+       50% ·····░████████████████████████░······························
+           ┬─────────┬─────────┬─────────┬─────────┬─────────┬─────────┬
+          -12       -8        -4         0         4         8        12 Mvar
+           absorbing       █ offered   ░ partly offered        supplying
+
+      Firm    Mvar   Sun  Limited by
+      from  -6.704  100%  inverter ratings
+      to    -0.232  100%  inverter Mvar limits, inverter ratings
+
+      """
+    expect run_command("range - --sun 50 --sun 100 --firm", input: absorber_json)
+      == CommandResult { stdout }
+  })
+}
+
+test "solve offers what that field absorbs" with scenarios {
+  with_tool(() => {
+    stdout = """
+      -2.070 Mvar at 50% sun: offered
+      To the grid: 4.066 MW, -2.070 Mvar
+      Losses: 13.6 kW, 110.2 kvar
+
+      Bus        kV      pu  Degrees
+      grid   33.000  1.0000     0.00
+      big     0.684  0.9919     1.32
+      small   0.398  0.9946     1.19
+
+      Branch    A from    A to  Loading  kW lost  kvar lost
+      big-tx      78.3  3743.3    40.7%     13.2      108.4
+      small-tx     1.6   128.8    35.7%      0.4        1.9
+
+      Inverter     MW    Mvar       A
+      field     4.000  -1.921  3743.3
+      roof      0.080  -0.038   128.8
+
+      """
+    expect run_command("solve - --sun 50 --mvar -2.07", input: absorber_json)
+      == CommandResult { stdout }
+    expect run_command("solve - --sun 50 --mvar -4", input: absorber_json).exit_code == 0
+  })
+}
+
+// A field with Mvar limits, and a roof of less than a thousandth of its size.
+const tiny_roof_json = """
+  \{"frequency_hz": 50, "grid": \{"bus": "grid"},
+   "buses": [\{"name": "grid", "kv": 132}, \{"name": "big", "kv": 33},
+     \{"name": "small", "kv": 0.4}],
+   "transformers": [
+     \{"name": "big-tx", "high": "grid", "low": "big", "mva": 110, "impedance_percent": 12,
+      "load_loss_kw": 400},
+     \{"name": "small-tx", "high": "big", "low": "small", "mva": 0.1, "impedance_percent": 4,
+      "load_loss_kw": 1.5}],
+   "inverters": [
+     \{"name": "field", "bus": "big", "mva": 100, "peak_mw": 90,
+      "max_supply_mvar": 33, "max_absorb_mvar": 33},
+     \{"name": "roof", "bus": "small", "mva": 0.08, "peak_mw": 0.05}]}
+  """
+
+test "requests just past a field's Mvar limit are offered, beside a tiny roof" with scenarios {
+  with_tool(() => {
+    stdout = """
+      -33.040 Mvar at 100% sun: offered
+      To the grid: 89.747 MW, -33.040 Mvar
+      Losses: 302.8 kW, 9974.2 kvar
+
+      Bus         kV      pu  Degrees
+      grid   132.000  1.0000     0.00
+      big     32.076  0.9720     5.84
+      small    0.389  0.9724     7.13
+
+      Branch    A from    A to  Loading  kW lost  kvar lost
+      big-tx     418.3  1673.2    86.9%    302.4     9973.1
+      small-tx     1.0    79.1    54.8%      0.5        1.1
+
+      Inverter      MW     Mvar       A
+      field     90.000  -23.047  1672.2
+      roof       0.050   -0.018    79.1
+
+      """
+    expect run_command("solve - --mvar -33.04", input: tiny_roof_json) == CommandResult { stdout }
+
+    for kvar in -33_062..=-33_027 {
+      result = run_command("solve - --mvar {Mvar.units(kvar)}", input: tiny_roof_json)
+      expect result.exit_code == 0 and result.stdout.contains("small    0.389  0.9724")
+    }
+  })
+}
