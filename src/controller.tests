@@ -154,6 +154,27 @@ fn Orders.answer(self, site: Farm, sun: Sunshine) -> Answer? {
   plain_solver.solve(site, circuit.buses.map(bus => "{bus.name}"), outputs)
 }
 
+// The plain solver's answer to a request, if the inverters' spare room meets it.
+fn plain_answer_to(site: Farm, sun: Sunshine, request_mvar: F64) -> Answer? {
+  var orders = Orders { ceiling: 1.0, sign: 1.0, shared: 0.0, raised: 0.0 }
+  if (try orders.answer(site, sun)).export.im > request_mvar { orders.sign = -1.0 }
+
+  var low = 0.0, high = 1.0
+  for _ in 0..40 {
+    orders.shared = (low + high) / 2.0
+    answer = orders.answer(site, sun)
+    if answer is some(short) and orders.sign * (request_mvar - short.export.im) > 0.0 {
+      low = orders.shared
+    } else {
+      high = orders.shared
+    }
+
+    if answer is some(met) and met.export.im.is_near(request_mvar, 1e-7) { return met }
+  }
+
+  none
+}
+
 fn random_orders(edit rng: random.Rng, has_priority: Bool) -> Orders {
   is_raised = has_priority and rng.below(4) > 0
   Orders {
@@ -234,4 +255,28 @@ test "on any farm, the controller finds orders that give an export, if any do" (
   set_time_limit(120s)
   var rng = random.new(seed)
   for _ in 0..10 { expect_orders_recovered(edit rng) }
+}
+
+// The request is what the inverters make under some orders. Losses put its answer elsewhere, so the
+// solver has to pass the point where a large one is held and only small ones are free.
+fn expect_uneven_request_met(edit rng: random.Rng) {
+  site = samples.uneven_farm(edit rng)
+  sun = F64(25 * rng.below(5))
+  orders = random_orders(edit rng, has_priority: false)
+  request = site.inverters.sum(each => orders.power(each, sun).im)
+  expected = plain_answer_to(site, sun, request) else return
+  if not expected.broken_bounds(site).is_empty() { return }
+
+  circuit = Network(site, has_reactive_priority: rng.below(2) == 0)
+  found = Answer(circuit, solved(circuit, sun, request))
+  expect found.export.im.is_near(request, 1e-6)
+  for bus, voltage in expected.voltages_pu {
+    expect found.voltages_pu.get(bus) is some(own) and (own - voltage).magnitude() < 1e-4
+  }
+}
+
+test "however inverters differ in size or limits, what they can meet in bounds is met" (seed: u64) {
+  set_time_limit(120s)
+  var rng = random.new(seed)
+  for _ in 0..10 { expect_uneven_request_met(edit rng) }
 }

@@ -138,6 +138,74 @@ pub fn oversized_farm(edit rng: random.Rng) -> Farm {
   site
 }
 
+// Two to four inverters of 10 kVA to 100 MVA, each behind a transformer of its own size. Any of
+// them may have little or no room, in one direction or both.
+pub fn uneven_farm(edit rng: random.Rng) -> Farm {
+  var site = Farm {
+    frequency_hz: 50.0,
+    grid: farm.Grid { bus: "grid", x_over_r: between(edit rng, 1.0, 20.0) },
+    buses: [farm.Bus { name: "grid", kv: 132.0 }, farm.Bus { name: "mv", kv: 33.0 }],
+  }
+
+  for i in 0..2 + rng.below(3) {
+    mva = 10.0.pow(between(edit rng, -2.0, 2.0))
+    ohms = 0.01 * 33.0 * 33.0 / mva
+    radians = between(edit rng, 0.3, 1.5)
+    site.buses.push(farm.Bus { name: "mv{i}", kv: 33.0 })
+    site.buses.push(farm.Bus { name: "lv{i}", kv: 0.69 })
+    site.cables.push(farm.Cable {
+      name: "line{i}",
+      from: "mv",
+      to: "mv{i}",
+      km: 1.0,
+      r_ohm_per_km: ohms * radians.cos(),
+      x_ohm_per_km: ohms * radians.sin(),
+      max_amps: 1e4,
+    })
+
+    site.transformers.push(fixed_transformer(edit rng, "tx{i}", "mv{i}", "lv{i}", 1.2 * mva))
+    site.inverters.push(farm.Inverter {
+      name: "inverter{i}",
+      bus: "lv{i}",
+      mva,
+      peak_mw: mva * between(edit rng, 0.3, 1.3),
+      max_supply_mvar: random_mvar_limit(edit rng, mva),
+      max_absorb_mvar: random_mvar_limit(edit rng, mva),
+      reactive_at_night: rng.below(3) > 0,
+    })
+  }
+
+  total_mva = site.inverters.sum(each => F64(each.mva))
+  site.grid.short_circuit_mva = total_mva * 10.0.pow(between(edit rng, 0.3, 3.0))
+  site.transformers.push(fixed_transformer(edit rng, "main", "grid", "mv", 1.2 * total_mva))
+  site
+}
+
+fn random_mvar_limit(edit rng: random.Rng, mva: F64) -> farm.NonNegative? {
+  match rng.below(4) {
+    0 => 0.0
+    1 => mva * between(edit rng, 0.0, 0.6)
+    else => none
+  }
+}
+
+fn fixed_transformer(
+  edit rng: random.Rng,
+  name: Str,
+  high: Str,
+  low: Str,
+  mva: F64,
+) -> farm.Transformer {
+  farm.Transformer {
+    name,
+    high,
+    low,
+    mva,
+    impedance_percent: between(edit rng, 4.0, 12.0),
+    load_loss_kw: mva * between(edit rng, 3.0, 15.0),
+  }
+}
+
 fn random_cable(edit rng: random.Rng, name: Str, from: Str, to: Str) -> farm.Cable {
   farm.Cable {
     name,
