@@ -45,24 +45,24 @@ pub fn solve(
   least_mvar = -dispatch.total_headroom(circuit.inverters, sun, :absorb, ceiling)
   most_mvar = dispatch.total_headroom(circuit.inverters, sun, :supply, ceiling)
   var voltages = try unloaded_voltages(circuit, positions)
-
-  // The inverters are asked for all that's wanted. What they can give may be 0, which wouldn't tell
-  // them which way they're held.
-  var asked_mvar = 0.0, total_mvar = 0.0, has_stopped = false
+  var outputs = dispatch.share(circuit.inverters, sun, 0.0, ceiling)
+  var total_mvar = 0.0, has_stopped = false
 
   for _ in 0..max_iterations {
-    outputs = dispatch.share(circuit.inverters, sun, asked_mvar, ceiling)
     guess = Flow(circuit, positions, voltages, outputs)
     if has_stopped and guess.is_converged() { return guess }
 
+    // The inverters are asked for all that's wanted. What they can give may be 0, which wouldn't
+    // tell them which way they're held.
     step = try newton_step(circuit, guess, request_mvar)
     asked_mvar = total_mvar + step.wanted_mvar
+    outputs = dispatch.share(circuit.inverters, sun, asked_mvar, ceiling)
     next_mvar = asked_mvar.clamp(least_mvar, most_mvar)
     added_mvar = next_mvar - total_mvar
     total_mvar = next_mvar
 
-    has_stopped =
-      (try step.apply(edit voltages, added_mvar)) and added_mvar.abs() <= final_step_mvar
+    changes = step.changes(circuit, guess.outputs, outputs, added_mvar)
+    has_stopped = (try advance(edit voltages, changes)) and added_mvar.abs() <= final_step_mvar
   }
 
   none
@@ -82,7 +82,7 @@ pub fn solve_fixed(circuit: Network, positions: [Int], outputs: List<Output>) ->
     if has_stopped and guess.is_converged() { return guess }
 
     step = try newton_step(circuit, guess, guess.export.im)
-    has_stopped = try step.apply(edit voltages, added_mvar: 0.0)
+    has_stopped = try advance(edit voltages, step.to_balance)
   }
 
   none
@@ -138,18 +138,50 @@ fn with_circulating_current(circuit: Network, positions: [Int]) -> List<Complex>
 
 // The solution of the linearized equations, in parts, since the inverters may not have it all.
 type Step {
+  factors: sparse.Factors,
   to_balance: List<Complex>,  // The voltage changes that clear the mismatches.
-  per_mvar: List<Complex>,    // The further changes for each Mvar that the inverters add.
+  per_mvar: List<Complex>,    // The further changes for each Mvar that the free inverters add.
   wanted_mvar: F64,           // What they would have to add to meet the request.
 }
 
+// The voltage changes for the inverters to go from `before` to `after`, which adds `added_mvar`.
+fn Step.changes(
+  self,
+  circuit: Network,
+  before: [Output],
+  after: [Output],
+  added_mvar: F64,
+) -> List<Complex> {
+  if are_held_alike(before, after) {
+    return List.filled_by(@to_balance.size, bus => @to_balance[bus] + @per_mvar[bus] * added_mvar)
+  }
+
+  // The Mvar have to enter where they're really made. If only a small inverter was free, `per_mvar`
+  // would push a large one's through its bus, and collapse it.
+  var added = List.filled(circuit.buses.size, complex.zero)
+  for i, bus in circuit.inverter_buses { added[bus].im += after[i].mvar - before[i].mvar }
+  var changes = @factors.solve(added)
+  for bus, change in @to_balance { changes[bus] += change }
+  changes
+}
+
+// Whether the same inverters are free, and the rest stay where they were held.
+fn are_held_alike(before: [Output], after: [Output]) -> Bool {
+  for i, output in before {
+    if output.hold != after[i].hold { return false }
+    if output.hold is not none and output.mvar != after[i].mvar { return false }
+  }
+
+  true
+}
+
 // Returns whether the voltages have stopped moving, or none if they have run away.
-fn Step.apply(self, edit voltages: List<Complex>, added_mvar: F64) -> Bool? {
+fn advance(edit voltages: List<Complex>, changes: [Complex]) -> Bool? {
   var has_stopped = true
   for bus in 0..voltages.size {
     // Changing the magnitude and the angle separately holds up far better on a weak grid than
     // adding the step does.
-    change = (@to_balance[bus] + @per_mvar[bus] * added_mvar) / voltages[bus]
+    change = changes[bus] / voltages[bus]
     if not (change.re > -1.0 and change.im.abs() < math.pi) { return none }
     voltages[bus] *= Complex.polar(1.0 + change.re, change.im)
     if change.magnitude() > final_step_pu { has_stopped = false }
@@ -177,7 +209,7 @@ fn newton_step(circuit: Network, guess: Flow, request_mvar: F64) -> Step? {
 
   shortfall = request_mvar - guess.export.im + mvar_drawn(grid_row, to_balance)
   response = next_mvar[source.bus].im - mvar_drawn(grid_row, per_mvar)
-  Step { to_balance, per_mvar, wanted_mvar: shortfall / max(response, least_response) }
+  Step { factors, to_balance, per_mvar, wanted_mvar: shortfall / max(response, least_response) }
 }
 
 // Visits the derivatives of the power that flows from a bus (the row) into each of its branches,
