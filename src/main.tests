@@ -842,3 +842,69 @@ test "requests just past a field's Mvar limit are offered, beside a tiny roof" w
     }
   })
 }
+
+// The grid has 1.5 times the farm's MVA.
+const long_cable_json = """
+  \{"frequency_hz": 50,
+   "grid": \{"bus": "grid", "voltage_pu": 0.97, "short_circuit_mva": 4.5, "x_over_r": 2},
+   "buses": [\{"name": "grid", "kv": 33}, \{"name": "site", "kv": 33}, \{"name": "lv", "kv": 0.69}],
+   "cables": [\{"name": "line", "from": "grid", "to": "site", "km": 25,
+     "r_ohm_per_km": 0.16, "x_ohm_per_km": 0.12, "c_nf_per_km": 200, "max_amps": 400}],
+   "transformers": [\{"name": "tx", "high": "site", "low": "lv", "mva": 3.6,
+     "impedance_percent": 6, "load_loss_kw": 30}],
+   "inverters": [\{"name": "pv", "bus": "lv", "mva": 3, "peak_mw": 2.1}]}
+  """
+
+test "under priority, a map of a weak grid ends" with scenarios {
+  with_tool(() => {
+    stdout = """
+
+      Sun          Mvar     MW  Given up  kW lost  Limited by
+      41%  from  -0.467  0.840     0.000     21.2  low voltage at lv
+             to   0.331  0.850     0.000     10.8  high voltage at site
+      42%  from  -0.472  0.860     0.000     21.5  low voltage at lv
+             to   0.323  0.871     0.000     11.1  high voltage at site
+      45%  from  -0.486  0.922     0.000     22.6  low voltage at lv
+             to   0.302  0.933     0.000     11.9  high voltage at site
+
+      45% ······░██████████████████████████████████████░···············
+      42% ······░███████████████████████████████████████░··············
+      41% ·······░███████████████████████████████████████░·············
+          ┬─────────┬─────────┬─────────┬─────────┬─────────┬─────────┬
+        -0.6      -0.4      -0.2        0        0.2       0.4       0.6 Mvar
+          absorbing       █ offered   ░ partly offered        supplying
+
+      """
+    expect run_command(
+      "range - --reactive-priority --sun 41 --sun 42 --sun 45",
+      input: long_cable_json,
+    ) == CommandResult { stdout }
+  })
+}
+
+test "so does its firm range" with scenarios {
+  set_time_limit(120s)
+  with_tool(() => {
+    firm_table = """
+
+      Firm    Mvar   Sun  Limited by
+      from  -0.171    0%  low voltage at lv
+      to     0.060  100%  high voltage at site
+
+      """
+    result = run_command("range - --reactive-priority --firm", input: long_cable_json)
+    expect result.exit_code == 0 and result.stdout.ends_with(firm_table)
+  })
+}
+
+test "a request just beyond the spare room on that grid is refused" with scenarios {
+  with_tool(() => {
+    for mvar in ["8.834", "8.835"] {
+      result =
+        run_command("solve - --reactive-priority --sun 40 --mvar {mvar}", input: long_cable_json)
+      expect result.exit_code == 1
+      expect result.stdout.lines()[0]
+        .ends_with("not offered (high voltage at grid, high voltage at site, high voltage at lv)")
+    }
+  })
+}
