@@ -63,6 +63,7 @@ spec fn promised_requests(circuit: Network) -> [Int] {
 }
 
 pub fn Capability.new(circuit: Network, sun: Sunshine) -> Capability {
+  claim terminates
   claim every band in result.bands {
     is_exact(band.low, -1, circuit, sun) and is_exact(band.high, 1, circuit, sun)
   }

@@ -6,6 +6,8 @@ const columns_per_side = 30
 const columns_per_tick = 10
 
 pub fn draw(levels: [Capability]) -> Text {
+  claim terminates
+
   ends = levels.flat_map(level => level.bands.map(band => max(-band.low.kvar, band.high.kvar)))
   column_kvar = column_width(ends.max() else return "")
   label_width = levels.map(level => "{level.sun}%".size).max() else panic("a level has a band")

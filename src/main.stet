@@ -92,6 +92,8 @@ fn run(options: Options) -> Answer {
 }
 
 fn Solve.answer(self, circuit: Network, as_json: Bool) -> Answer {
+  claim terminates
+
   report = point_report.Report(circuit, @sun, @mvar.units)
   Answer {
     text: if as_json { to_json(report) } else { report.text(circuit.may_give_up_mw()) },
