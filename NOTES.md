@@ -14,6 +14,7 @@
 11. `--firm` changes nothing else in the report.
 12. Without `--sun`, a request is firm exactly when `range` offers it at every whole percent of sun.
 13. A request that the farm can meet in bounds, well clear of collapse, is offered, however its inverters differ in size or limits.
+14. Every run ends with an answer.
 
 ## Other rules
 - The three phases are balanced. Angles are measured from the grid's source, and leave out the shifts of transformers' vector groups.

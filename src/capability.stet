@@ -113,6 +113,8 @@ fn Trial.limits(self) -> [Limit] {
 }
 
 fn halfway(circuit: Network, sun: Sunshine, low_kvar: Int, high_kvar: Int) -> Trial {
+  require low_kvar < high_kvar - 1
+
   Trial(circuit, sun, low_kvar + (high_kvar - low_kvar) / 2)
 }
 
@@ -176,6 +178,12 @@ spec fn has_tried(trials: [Trial], kvar: Int) -> Bool {
   any trial in trials { trial.kvar == kvar }
 }
 
+// The pending trials are taken from the end of their list.
+spec fn next_kvar(pending: [Trial], skipped: Int) -> Int {
+  trial = pending.get(pending.size - 1 - skipped) else return unreachable_kvar
+  trial.kvar
+}
+
 fn survey(circuit: Network, sun: Sunshine) -> List<Trial> {
   claim every trial in result { is_faithful(trial, circuit, sun) }
   claim has_sharp_edges(result)
@@ -194,6 +202,13 @@ fn survey(circuit: Network, sun: Sunshine) -> List<Trial> {
   while pending.pop() is some(above) {
     invariant every trial in pending { is_faithful(trial, circuit, sun) }
     invariant every kvar in requests { has_tried(done, kvar) or has_tried(pending, kvar) }
+
+    // Each round passes a trial, or narrows the gap before or after the next one.
+    decreases (
+      Int.max_value() - done[done.size - 1].kvar,
+      next_kvar(pending, 0) - done[done.size - 1].kvar,
+      next_kvar(pending, 1) - next_kvar(pending, 0),
+    )
 
     below = done[done.size - 1]
 

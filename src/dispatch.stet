@@ -289,8 +289,9 @@ fn raised_fraction(
     )
   )
 
+  // Each round settles one more of the fraction's 52 bits.
   var low = 0.0, high = 1.0
-  while high - low > F64.epsilon() {
+  for _ in 0..52 {
     middle = (low + high) / 2.0
     raised = spans.sum(((mva, least, most)) => max(least, min(middle * mva, most)))
     if raised < mvar { low = middle } else { high = middle }
@@ -310,8 +311,9 @@ pub fn ceiling_for(inverters: [Inverter], unlimited: [Output], total_mw: F64) ->
 fn fraction_for(inverters: [Inverter], rooms: [F64], total: F64) -> F64 {
   if total >= rooms.sum() { return 1.0 }
 
+  // It's raised again only if another inverter has run out.
   var fraction = 0.0
-  loop {
+  for _ in inverters {
     var held = 0.0, free_mva = 0.0
     for i, inverter in inverters {
       if fraction * inverter.mva < rooms[i] { free_mva += inverter.mva } else { held += rooms[i] }
@@ -321,4 +323,6 @@ fn fraction_for(inverters: [Inverter], rooms: [F64], total: F64) -> F64 {
     needed = (total - held) / free_mva
     if needed > fraction { fraction = needed } else { return fraction }
   }
+
+  fraction
 }

@@ -97,6 +97,8 @@ pub fn follow(circuit: Network, sun: Sunshine, request_kvar: Int) -> Journey {
       leads(circuit, sun, request_mvar, last, walk.positions)
     }
 
+    decreases walk.untried()
+
     solved = controller.settle(circuit, walk.positions, sun, request_mvar)
       else return Journey { route: walk.route(), seen, outcome: :diverged }
     voltages_pu = circuit.changers.map(changer => solved.voltage_pu(changer.bus))

@@ -14,6 +14,9 @@ const narrowest = 1e-12
 // The shortest step toward the high end, in a walk that looks for peaks.
 const nearest_peak = 1e-4
 
+// A search takes tens of samples, and a few hundred narrow any bracket down to rounding.
+const max_samples = 500
+
 const golden_section = 0.381966
 
 pub data Sample { at: F64, error: F64 }
@@ -40,7 +43,9 @@ pub fn first_root(start: Sample, high: F64, error_at: fn(F64) -> F64?) -> Sample
   var before = start, last = start
   bracket.record(start.at, start.error)
 
-  while last.error < 0.0 and last.at < high {
+  for _ in 0..max_samples {
+    if not (last.error < 0.0 and last.at < high) { break }
+
     is_hopeless = -last.error > steepest * gap
     gap = if is_hopeless or gap <= nearest_peak { 0.0 } else { gap / 4.0 }
     at = high - gap
@@ -63,7 +68,9 @@ pub fn first_root(start: Sample, high: F64, error_at: fn(F64) -> F64?) -> Sample
 // A golden section search for the peak near `start`, which stops as soon as the error passes 0.
 fn climb(from: F64, to: F64, start: Sample, error_at: fn(F64) -> F64?) -> Sample {
   var low = from, high = to, top = start
-  while 0.0 <= -top.error < steepest * (high - low) {
+  for _ in 0..max_samples {
+    if not (0.0 <= -top.error < steepest * (high - low)) { break }
+
     far = if top.at - low > high - top.at { low } else { high }
     at = top.at + golden_section * (far - top.at)
     if at == top.at { break }
@@ -91,7 +98,11 @@ type Bracket {
 }
 
 fn Bracket.close_in(edit self, error_at: fn(F64) -> F64?) -> Sample? {
-  while @next() is some(at) { @record(at, error_at(at)) }
+  for _ in 0..max_samples {
+    at = @next() else break
+    @record(at, error_at(at))
+  }
+
   @closest.first()
 }
 
@@ -106,7 +117,9 @@ fn Bracket.next(self) -> F64? {
   if best.error.abs() <= precision or width <= narrowest { return none }
   if is_beside_collapse and best.error.abs() > steepest * width { return none }
 
-  slope = @closest.get(1).map(other => (best.error - other.error) / (best.at - other.at)) else 1.0
+  // A peak may be a sample that was already recorded, and one sample twice has no slope.
+  second = @closest.first_where(other => other.at != best.at)
+  slope = second.map(other => (best.error - other.error) / (best.at - other.at)) else 1.0
   secant = (best.at - best.error / slope).clamp(@low, @high)
   at = if @should_bisect or @has_tried(secant) { @low + width / 2.0 } else { secant }
   if @has_tried(at) { none } else { at }

@@ -55,3 +55,23 @@ test "a root is found under a peak when the low end has collapsed" {
     6.5,
   )
 }
+
+test "a search beside a collapse stays in its bracket, and stops long before its limit" (
+  peak: u8,
+  reach: i8,
+  collapse: u8,
+) {
+  error_at_start = F64(reach) / 100.0 - F64(peak) / 32.0
+  var count = 0
+  _ = first_root(Sample { at: 0.0, error: error_at_start }, 9.0, at => {
+    count += 1
+    expect 0.0 <= at <= 9.0
+    if at > F64(collapse) / 25.0 {
+      none
+    } else {
+      F64(reach) / 100.0 - (at - F64(peak) / 32.0).abs()
+    }
+  })
+
+  expect count < max_samples / 2
+}

@@ -40,7 +40,29 @@ pub type Walk {
   pub readonly positions: List<Int>,
   pub readonly earlier: List<List<Int>>,
 }
-  claim are_in_range(@taps, @positions)
+  claim are_in_range(@taps, @positions) and not @earlier.has(@positions)
+
+// Every way to set the taps.
+spec fn settings(taps: [Tap]) -> [[Int]] {
+  last = taps.last() else return [[]]
+  settings(taps[..taps.size - 1])
+    .flat_map(rest => range_list(last.lowest, last.highest + 1).map(position => rest + [position]))
+}
+
+proof fn is_a_setting(taps: [Tap], positions: [Int]) {
+  require are_in_range(taps, positions)
+  claim settings(taps).has(positions)
+
+  last = taps.last() else return
+  n = taps.size - 1
+  is_a_setting(taps[..n], positions[..n])
+  prove positions == positions[..n] + [positions[n]]
+  prove range_list(last.lowest, last.highest + 1)[positions[n] - last.lowest] == positions[n]
+}
+
+pub spec fn Walk.untried(self) -> Int {
+  settings(@taps).count(each => not @earlier.any(tried => tried == each))
+}
 
 // A cycle lists the taps' positions in each of the rounds that would repeat forever.
 pub type Progress = settled | moved | hunting(cycle: List<List<Int>>)
@@ -73,6 +95,9 @@ pub fn Walk.advance(edit self, voltages_pu: [F64]) -> Progress {
     @positions == old @positions and @earlier == old @earlier
   }
 
+  // So they can't go on moving forever.
+  claim if result is :moved { 0 <= @untried() < (old self).untried() }
+
   claim if result is :hunting(cycle) {
     cycle.size >= 2 and cycle[0] == wanted and cycle[cycle.size - 1] == @positions
   }
@@ -86,6 +111,7 @@ pub fn Walk.advance(edit self, voltages_pu: [F64]) -> Progress {
   if next == @positions { return :settled }
   if @earlier.find(next) is some(start) { return :hunting(@earlier[start..] + [@positions]) }
 
+  proof is_a_setting(@taps, @positions)
   @earlier.push(@positions)
   @positions = next
   :moved
