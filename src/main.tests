@@ -908,3 +908,41 @@ test "a request just beyond the spare room on that grid is refused" with scenari
     }
   })
 }
+
+// The grid has only the farm's own MVA.
+const weakest_grid_json = """
+  \{"frequency_hz": 50, "grid": \{"bus": "grid", "short_circuit_mva": 5, "x_over_r": 3},
+   "buses": [\{"name": "grid", "kv": 33}, \{"name": "site", "kv": 33}, \{"name": "lv", "kv": 0.69}],
+   "cables": [\{"name": "line", "from": "grid", "to": "site", "km": 10,
+     "r_ohm_per_km": 0.2, "x_ohm_per_km": 0.12, "c_nf_per_km": 200, "max_amps": 400}],
+   "transformers": [\{"name": "tx", "high": "site", "low": "lv", "mva": 6,
+     "impedance_percent": 6, "load_loss_kw": 50}],
+   "inverters": [\{"name": "pv", "bus": "lv", "mva": 5, "peak_mw": 6}]}
+  """
+
+test "a request that only a flow past collapse would serve gets no convergence" with scenarios {
+  with_tool(() => {
+    for kvar in 850..933 {
+      mvar = Mvar.units(kvar)
+      expect run_command("solve - --sun 80 --mvar {mvar}", input: weakest_grid_json)
+        == CommandResult {
+          exit_code: 1,
+          stdout: "{mvar} Mvar at 80% sun: not offered (no convergence)\n",
+        }
+    }
+  })
+}
+
+test "a range stops short of collapse" with scenarios {
+  with_tool(() => {
+    firm_table = """
+
+      Firm   Mvar  Sun  Limited by
+      from  0.933  80%  no convergence
+      to    0.979  80%  high voltage at lv
+
+      """
+    expect run_command("range - --sun 80 --firm", input: weakest_grid_json).stdout
+      .ends_with(firm_table)
+  })
+}
