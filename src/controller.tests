@@ -280,3 +280,29 @@ test "however inverters differ in size or limits, what they can meet in bounds i
   var rng = random.new(seed)
   for _ in 0..10 { expect_uneven_request_met(edit rng) }
 }
+
+// The plain solver starts from the unloaded voltages, and only comes to rest on the highest flow.
+fn expect_highest_flow(edit rng: random.Rng) {
+  site = samples.frail_farm(edit rng)
+  circuit = Network(site, has_reactive_priority: rng.below(2) == 0)
+  sun = F64(25 * rng.below(5))
+  request = site.inverters.sum(each => F64(each.mva)) * samples.between(edit rng, -0.7, 0.9)
+  found = Answer(circuit, settled(circuit, sun, request) else return)
+  highest =
+    plain_solver.solve(site, circuit.buses.map(bus => "{bus.name}"), found.outputs) else return
+
+  for bus, voltage in highest.voltages_pu {
+    expect found.voltages_pu.get(bus) is some(own) and (own - voltage).magnitude() < 1e-5
+  }
+}
+
+test "however weak the grid, the same outputs give no higher flow than the one found" (seed: u64) {
+  set_time_limit(120s)
+  var rng = random.new(seed)
+  for _ in 0..30 { expect_highest_flow(edit rng) }
+}
+
+test "nor do they where a flow could collapse in two ways at once" {
+  var rng = random.new(226_355)
+  expect_highest_flow(edit rng)
+}

@@ -206,6 +206,20 @@ fn fixed_transformer(
   }
 }
 
+// A farm on a grid of 0.4 to 2.5 times its MVA, so that many requests are near or past collapse.
+pub fn frail_farm(edit rng: random.Rng) -> Farm {
+  var site = if rng.below(2) == 0 { uneven_farm(edit rng) } else { weak_farm(edit rng) }
+  total_mva = site.inverters.sum(each => F64(each.mva))
+  site.grid.short_circuit_mva = total_mva * between(edit rng, 0.4, 2.5)
+  if rng.below(2) == 0 { oversize(edit site, edit rng) }
+  if rng.below(3) == 0 { site.grid.max_export_mw = total_mva * rng.float() }
+  if rng.below(3) == 0 {
+    for edit cable in site.cables { cable.km *= 5.0 }
+  }
+
+  site
+}
+
 fn random_cable(edit rng: random.Rng, name: Str, from: Str, to: Str) -> farm.Cable {
   farm.Cable {
     name,
