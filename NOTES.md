@@ -15,6 +15,7 @@
 12. Without `--sun`, a request is firm exactly when `range` offers it at every whole percent of sun.
 13. A request that the farm can meet in bounds, well clear of collapse, is offered, however its inverters differ in size or limits.
 14. Every run ends with an answer.
+15. No flow past collapse is offered or shown. That's one whose inverter outputs and taps also give a flow at higher voltages.
 
 ## Other rules
 - The three phases are balanced. Angles are measured from the grid's source, and leave out the shifts of transformers' vector groups.
@@ -31,7 +32,7 @@
 - For every request, taps start from the positions in the file.
 - Taps don't wait for each other: all that are outside their deadbands step together. So two in series can hunt together, and two in parallel can end many steps apart.
 - The controller settles both MW and Mvar between one tap step and the next, and the flow has to converge at each step on the way. So a limit or priority can leave the taps elsewhere, and refuse a request that's offered without it.
-- "No convergence" means that, with the taps at some step on their way, no flow was found that the plant controller could hold. One in which a further Mvar reaches the grid as less than a tenth, or as several, may count as collapsed, so a range needn't reach the edge of collapse.
+- "No convergence" means that, with the taps at some step on their way, no flow was found that the plant controller could hold. One in which a further Mvar reaches the grid as less than a tenth, or as several, may count as collapsed, so a range needn't reach the edge of collapse. A weak grid gets no warning.
 - A tap at the end of its range may rest outside its deadband. Only the buses' own bounds refuse a point.
 - A cable's current is bounded at both ends, and a transformer's by the rated current of each winding at position 0.
 - Equipment with no path to the grid counts as disconnected. Dead buses aren't shown, and their bounds don't apply. A disconnected cable is open at both ends.

@@ -19,7 +19,7 @@ const final_step_mvar = 1e-5
 const least_response = 0.1
 
 // Finds the flow that delivers `request_mvar` to the grid, or else the one in which the inverters
-// have all run out. Returns none if it doesn't converge.
+// have all run out. Returns none if it doesn't converge, or strays past a collapse.
 //
 // It always starts from the same voltages, so the same taps always give the same answer. That's why
 // taps that come back to earlier positions are sure to go round again.
@@ -190,6 +190,7 @@ fn advance(edit voltages: List<Complex>, changes: [Complex]) -> Bool? {
   has_stopped
 }
 
+// Returns none if the guess is at or past a collapse.
 fn newton_step(circuit: Network, guess: Flow, request_mvar: F64) -> Step? {
   source = circuit.source
   var jacobian = sparse.Matrix(circuit.pattern), grid_row = List<(Int, Block)>()
@@ -203,6 +204,12 @@ fn newton_step(circuit: Network, guess: Flow, request_mvar: F64) -> Step? {
   }
 
   factors = try jacobian.factor(pinned: if source.admittance is none { source.bus } else { none })
+
+  // With no load, every pivot is purely mirrored, and one changes sign at each collapse. The whole
+  // determinant would miss two buses that have both collapsed. Two collapses can also cancel in one
+  // pivot, so every guess is tested, and not only the last.
+  if not factors.are_all_mirrored() { return none }
+
   next_mvar = spread_of_next_mvar(circuit, guess)
   to_balance = factors.solve(guess.mismatches)
   per_mvar = factors.solve(next_mvar)

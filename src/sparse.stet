@@ -137,6 +137,14 @@ pub fn Matrix.factor(take self, pinned: Int?) -> Factors? {
   Factors { pattern: @pattern, blocks }
 }
 
+// Whether every pivot is mostly its `mirrored` part, so that its determinant is negative. That's
+// the same for a block and its inverse. A pinned node has no pivot, and passes.
+pub fn Factors.are_all_mirrored(self) -> Bool {
+  @blocks[..@pattern.pivots.size].all(
+    pivot => pivot.direct.magnitude_squared() <= pivot.mirrored.magnitude_squared()
+  )
+}
+
 // Returns the unknowns, given the right-hand side of each node's equation.
 pub fn Factors.solve(self, take values: List<Complex>) -> List<Complex> {
   for pivot in @pattern.pivots {
