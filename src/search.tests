@@ -56,21 +56,14 @@ test "a root is found under a peak when the low end has collapsed" {
   )
 }
 
-test "a search beside a collapse stays in its bracket, and stops long before its limit" (
-  peak: u8,
-  reach: i8,
-  collapse: u8,
-) {
-  error_at_start = F64(reach) / 100.0 - F64(peak) / 32.0
+test "a search beside a collapse stays in its bracket, and stops long before its limit" {
+  (peak, height) = (each(0.0, 1.0, 6.75, 8.9), each(-1.0, -0.0002, 0.0, 0.5))
+  (collapse, steepness) = (each(0.5, 6.8, 8.0, 8.99), each(0.1, 1.0, 60.0))
   var count = 0
-  _ = first_root(Sample { at: 0.0, error: error_at_start }, 9.0, at => {
+  _ = first_root(Sample { at: 0.0, error: height - steepness * peak }, 9.0, at => {
     count += 1
     expect 0.0 <= at <= 9.0
-    if at > F64(collapse) / 25.0 {
-      none
-    } else {
-      F64(reach) / 100.0 - (at - F64(peak) / 32.0).abs()
-    }
+    if at > collapse { none } else { height - steepness * (at - peak).abs() }
   })
 
   expect count < max_samples / 2
