@@ -946,3 +946,32 @@ test "a range stops short of collapse" with scenarios {
       .ends_with(firm_table)
   })
 }
+
+// The cable to the shed would collapse if the roof absorbed all that it can.
+const thin_cable_json = """
+  \{"frequency_hz": 50, "grid": \{"bus": "grid"},
+   "buses": [\{"name": "grid", "kv": 33}, \{"name": "big", "kv": 0.69},
+     \{"name": "shed", "kv": 0.69}],
+   "cables": [\{"name": "thin", "from": "big", "to": "shed", "km": 6,
+     "r_ohm_per_km": 0.4, "x_ohm_per_km": 0.35, "max_amps": 150}],
+   "transformers": [\{"name": "tx", "high": "grid", "low": "big", "mva": 11,
+     "impedance_percent": 6, "load_loss_kw": 80}],
+   "inverters": [
+     \{"name": "field", "bus": "big", "mva": 10, "peak_mw": 8, "max_absorb_mvar": 0},
+     \{"name": "roof", "bus": "shed", "mva": 0.1, "peak_mw": 0.04}]}
+  """
+
+test "a roof on a thin cable is used as far as its voltage allows" with scenarios {
+  with_tool(() => {
+    firm_table = """
+
+      Firm    Mvar   Sun  Limited by
+      from  -0.410  100%  low voltage at shed
+      to    -0.369  100%  high voltage at shed
+
+      """
+    expect run_command("range - --sun 100 --firm", input: thin_cable_json).stdout
+      .ends_with(firm_table)
+    expect run_command("solve - --mvar -0.39", input: thin_cable_json).exit_code == 0
+  })
+}
