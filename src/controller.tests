@@ -257,19 +257,12 @@ test "on any farm, the controller finds orders that give an export, if any do" (
   for _ in 0..10 { expect_orders_recovered(edit rng) }
 }
 
-// The request is what the inverters make under some orders. Losses put its answer elsewhere, so the
-// solver has to pass the point where a large one is held and only small ones are free.
-fn expect_uneven_request_met(edit rng: random.Rng) {
-  site = samples.uneven_farm(edit rng)
-  sun = F64(25 * rng.below(5))
-  orders = random_orders(edit rng, has_priority: false)
-  request = site.inverters.sum(each => orders.power(each, sun).im)
-  expected = plain_answer_to(site, sun, request) else return
+fn expect_met_if_in_bounds(site: Farm, sun: Sunshine, has_priority: Bool, expected: Answer) {
   if not expected.broken_bounds(site).is_empty() { return }
 
-  circuit = Network(site, has_reactive_priority: rng.below(2) == 0)
-  found = Answer(circuit, solved(circuit, sun, request))
-  expect found.export.im.is_near(request, 1e-6)
+  circuit = Network(site, has_priority)
+  found = Answer(circuit, solved(circuit, sun, expected.export.im))
+  expect found.export.im.is_near(expected.export.im, 1e-6)
   for bus, voltage in expected.voltages_pu {
     expect found.voltages_pu.get(bus) is some(own) and (own - voltage).magnitude() < 1e-4
   }
@@ -278,7 +271,26 @@ fn expect_uneven_request_met(edit rng: random.Rng) {
 test "however inverters differ in size or limits, what they can meet in bounds is met" (seed: u64) {
   set_time_limit(120s)
   var rng = random.new(seed)
-  for _ in 0..10 { expect_uneven_request_met(edit rng) }
+  for _ in 0..200 {
+    (site, sun) = (samples.uneven_farm(edit rng), F64(25 * rng.below(5)))
+    orders = Orders { ..random_orders(edit rng, has_priority: false), ceiling: 1.0 }
+    expected = orders.answer(site, sun) else continue
+    expect_met_if_in_bounds(site, sun, has_priority: rng.below(2) == 0, expected)
+  }
+}
+
+// Losses put the answer elsewhere, so the solver has to pass the point where a large inverter is
+// held and only small ones are free.
+test "so is a request for just what they make under some orders" (seed: u64) {
+  set_time_limit(120s)
+  var rng = random.new(seed)
+  for _ in 0..10 {
+    (site, sun) = (samples.uneven_farm(edit rng), F64(25 * rng.below(5)))
+    orders = random_orders(edit rng, has_priority: false)
+    request = site.inverters.sum(each => orders.power(each, sun).im)
+    expected = plain_answer_to(site, sun, request) else continue
+    expect_met_if_in_bounds(site, sun, has_priority: rng.below(2) == 0, expected)
+  }
 }
 
 // The plain solver starts from the unloaded voltages, and only comes to rest on the highest flow.

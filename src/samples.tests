@@ -139,7 +139,8 @@ pub fn oversized_farm(edit rng: random.Rng) -> Farm {
 }
 
 // Two to four inverters of 10 kVA to 100 MVA, each behind a transformer of its own size. Any of
-// them may have little or no room, in one direction or both.
+// them may have little or no room, in one direction or both, or a line that's too weak for its
+// whole rating.
 pub fn uneven_farm(edit rng: random.Rng) -> Farm {
   var site = Farm {
     frequency_hz: 50.0,
@@ -149,7 +150,8 @@ pub fn uneven_farm(edit rng: random.Rng) -> Farm {
 
   for i in 0..2 + rng.below(3) {
     mva = 10.0.pow(between(edit rng, -2.0, 2.0))
-    ohms = 0.01 * 33.0 * 33.0 / mva
+    impedance_pu = if rng.below(3) == 0 { between(edit rng, 0.05, 0.6) } else { 0.01 }
+    ohms = impedance_pu * 33.0 * 33.0 / mva
     radians = between(edit rng, 0.3, 1.5)
     site.buses.push(farm.Bus { name: "mv{i}", kv: 33.0 })
     site.buses.push(farm.Bus { name: "lv{i}", kv: 0.69 })
