@@ -139,10 +139,35 @@ fn Plant.under_ceiling(self, mode: Mode, ceiling: Ceiling) -> Flow? {
   }
 
   match mode {
-    :spare_room => newton.solve(@circuit, @positions, @sun, @request_mvar, ceiling)
+    :spare_room =>
+      newton.solve(@circuit, @positions, @sun, @request_mvar, ceiling) else @bracketed(ceiling)
     :priority(direction, mvar) => {
       outputs = dispatch.share_with_priority(@circuit.inverters, @sun, direction, mvar, ceiling)
       newton.solve_fixed(@circuit, @positions, outputs)
     }
   }
+}
+
+// Newton's method may overshoot into a collapse, as when a large inverter's losses fall to a small
+// one on a weak line. This search for the inverters' total is slower, but can step back from that.
+fn Plant.bracketed(self, ceiling: Ceiling) -> Flow? {
+  // If the farm collapses with no Mvar, it needs some supplied.
+  shortfall = @sharing(0.0, ceiling).map(idle => @request_mvar - idle.export.im)
+  direction = dispatch.direction_of(shortfall else 0.0)
+  spent = @sharing(direction.sign * F64.infinity(), ceiling)
+  at_most = spent.map(solved => @surplus(solved, direction))
+  if at_most is some(surplus) and surplus <= 0.0 { return spent }
+
+  most_mvar = dispatch.total_headroom(@circuit.inverters, @sun, direction, ceiling)
+  found = try search.root(0.0, most_mvar, at_most, mvar => {
+    @surplus(try @sharing(direction.sign * mvar, ceiling), direction)
+  })
+
+  if found.error.abs() <= tolerance { @sharing(direction.sign * found.at, ceiling) } else { none }
+}
+
+// The flow in which the inverters share `total_mvar`, as far as their spare room goes.
+fn Plant.sharing(self, total_mvar: F64, ceiling: Ceiling) -> Flow? {
+  outputs = dispatch.share(@circuit.inverters, @sun, total_mvar, ceiling)
+  newton.solve_fixed(@circuit, @positions, outputs)
 }
