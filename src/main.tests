@@ -975,3 +975,30 @@ test "a roof on a thin cable is used as far as its voltage allows" with scenario
     expect run_command("solve - --mvar -0.39", input: thin_cable_json).exit_code == 0
   })
 }
+
+// The sun fills the field, whose line loses less as it supplies Mvar.
+const lossy_line_json = """
+  \{"frequency_hz": 50, "grid": \{"bus": "grid", "max_export_mw": 43.28},
+   "buses": [\{"name": "grid", "kv": 33}, \{"name": "far", "kv": 33}],
+   "cables": [\{"name": "line", "from": "grid", "to": "far", "km": 15,
+     "r_ohm_per_km": 0.15, "x_ohm_per_km": 0.4, "max_amps": 1000}],
+   "inverters": [
+     \{"name": "field", "bus": "far", "mva": 45, "peak_mw": 50},
+     \{"name": "yard", "bus": "grid", "mva": 6, "peak_mw": 2}]}
+  """
+
+test "under priority, a range has no gap where the export rises to its limit" with scenarios {
+  with_tool(() => {
+    firm_table = """
+
+      Firm     Mvar   Sun  Limited by
+      from  -43.156  100%  low voltage at far
+      to      4.125  100%  high voltage at far
+
+      """
+    result = run_command("range - --sun 100 --reactive-priority --firm", input: lossy_line_json)
+    expect result.stdout.ends_with(firm_table)
+    expect run_command("solve - --mvar -4 --reactive-priority", input: lossy_line_json).exit_code
+      == 0
+  })
+}
