@@ -293,6 +293,38 @@ test "so is a request for just what they make under some orders" (seed: u64) {
   }
 }
 
+// A ceiling just under a full inverter's rating frees Mvar, which can save more in losses than the
+// MW that it costs. Then two ceilings give the same export.
+test "under priority, what a slight ceiling meets in bounds is met" (seed: u64) {
+  set_time_limit(120s)
+  var rng = random.new(seed)
+  for _ in 0..30 {
+    var site =
+      samples.one_cable(samples.between(edit rng, 0.2, 1.2), samples.between(edit rng, 0.5, 3.0))
+    site.grid.short_circuit_mva = samples.between(edit rng, 100.0, 5000.0)
+    site.inverters[0].peak_mw = 12.0
+    mva = samples.between(edit rng, 0.1, 10.0)
+    site.inverters.push(farm.Inverter {
+      name: "yard",
+      bus: "grid",
+      mva,
+      peak_mw: mva * rng.float(),
+    })
+
+    orders = Orders {
+      ..random_orders(edit rng, has_priority: false),
+      ceiling: 1.0 - 0.02 * rng.float(),
+    }
+
+    expected = orders.answer(site, 100.0) else continue
+    if not expected.broken_bounds(site).is_empty() { continue }
+
+    site.grid.max_export_mw = expected.export.re
+    expect solved(with_priority(site), 100.0, expected.export.im).export.im
+      .is_near(expected.export.im, 0.0005)
+  }
+}
+
 // The plain solver starts from the unloaded voltages, and only comes to rest on the highest flow.
 fn expect_highest_flow(edit rng: random.Rng) {
   site = samples.frail_farm(edit rng)
