@@ -26,7 +26,7 @@
 - By default energy comes first: an inverter gives up no MW for Mvar, so one that the sun has filled offers none.
 - Under reactive priority, once all have run out, those held by their rating are raised to a common fraction of it in Mvar, just enough to meet the request. Each gives up only the MW that its rating requires, which others may make up under the export limit. One stops at its Mvar limit, and sleepers stay asleep. If that's too little, the request is refused with every inverter at its utmost.
 - A request that's met on the way to the inverters' utmost, but not at it, is offered, at the lowest fraction that meets it. Fewer MW mean that the transformers absorb fewer Mvar, so under priority the farm can absorb the most just before its inverters reach 0 MW. A request beyond that peak is refused at the utmost, so it shows a little less than the range's end.
-- With a limit and priority, the request comes before the ceiling. Close to the utmost, MW that others make up can cost more Mvar than the raised inverters gain. The request is then met if any fraction meets it with the export at its limit, though a higher ceiling would also keep the limit and miss the request. That moves a range's end by some kvar.
+- With a limit and priority, the request comes before the ceiling. Close to the utmost, MW that others make up can cost more Mvar than the raised inverters gain. The request is then met if any fraction meets it with the export at its limit, though a higher ceiling would also keep the limit and miss the request. That moves a range's end by some kvar. Likewise, if raising the inverters jumps past the request as the export reaches its limit, it's met from the room that a lower ceiling frees.
 - MW are never given up to relieve a voltage or a current. An inverter's rating doesn't fall with its voltage, and a point that exceeds its `max_amps` is refused.
 - A tap is on the high winding, and a step up lowers the low side's voltage. The impedance, seen from the low side, doesn't change with it.
 - For every request, taps start from the positions in the file.

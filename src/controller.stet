@@ -62,7 +62,8 @@ pub fn settle(circuit: Network, positions: [Int], sun: Sunshine, request_mvar: F
   direction = dispatch.direction_of(request_mvar - solved.export.im)
   is_short = plant.surplus(solved, direction) < -search.precision
     and dispatch.have_run_out(circuit.inverters, solved.outputs, sun, direction)
-  if is_short { plant.raised_from(solved, direction) } else { solved }
+  if not is_short { return solved }
+  plant.raised_from(solved, direction) else plant.freed_by_ceiling()
 }
 
 // The Mvar that reach the grid beyond the request, in this direction.
@@ -95,6 +96,13 @@ fn Plant.raised_from_collapse(self) -> Flow? {
   @met_or_utmost(:supply, try found)
 }
 
+// Mvar that cut the losses can lift the export to its limit, where the ceiling then jumps past the
+// request. The room that a ceiling frees may meet it, without any inverter being raised.
+fn Plant.freed_by_ceiling(self) -> Flow? {
+  solved = try @at_limit(:spare_room, excess_mw: none)
+  if (solved.export.im - @request_mvar).abs() <= tolerance { solved } else { none }
+}
+
 fn Plant.met_or_utmost(self, direction: Direction, found: Sample) -> Flow? {
   if found.error.abs() <= tolerance { return @within_limit(:priority(direction, found.at)) }
 
@@ -112,7 +120,16 @@ fn Plant.within_limit(self, mode: Mode) -> Flow? {
   limit_mw = @circuit.max_export_mw else return unlimited
   excess_mw = unlimited.map(solved => solved.export.re - limit_mw)
   if excess_mw is some(excess) and excess <= search.precision { return unlimited }
+  @at_limit(mode, excess_mw)
+}
 
+// The flow under a ceiling that puts the export at its limit, if there is a limit. `excess_mw` is
+// what it's over by with no ceiling, if that's known.
+fn Plant.at_limit(self, mode: Mode, excess_mw: F64?) -> Flow? {
+  require mode is :spare_room or @circuit.has_reactive_priority
+  claim if result is some(solved) { @is_sound(solved) }
+
+  limit_mw = try @circuit.max_export_mw
   inverters = @circuit.inverters
   outputs = match mode {
     :spare_room => dispatch.share(inverters, @sun, 0.0)

@@ -56,6 +56,7 @@ spec fn Flow.imbalance(self, circuit: Network, bus: Int) -> Complex {
 // The currents and the export are those of this circuit, at the flow's own voltages and taps.
 spec fn Flow.belongs_to(self, circuit: Network) -> Bool {
   @voltages.size == circuit.buses.size
+    and 0 <= circuit.source.bus < circuit.buses.size
     and @currents.size == circuit.branches.size
     and identical(@export, @surplus(circuit, circuit.source.bus))
     and every i, branch in circuit.branches {
