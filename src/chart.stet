@@ -30,7 +30,6 @@ pub fn draw(levels: [Capability]) -> Text {
 fn column_width(reach_kvar: Int) -> Int {
   var decade = 1
   loop {
-    invariant decade >= 1
     decreases max(reach_kvar - decade, 0)
 
     for digit in 1..=9 {
