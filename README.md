@@ -41,6 +41,11 @@ By default an inverter makes all that the sun gives, so one that's full offers n
 
 With a limit or priority, the reports show the MW that are `Given up`: what the sunshine would give after clipping, less what's made. JSON always has `given_up_mw`. MW are never given up to relieve a voltage or a current.
 
+## Voltage collapse
+A flow is past collapse if the same inverter outputs and taps also give a flow at higher voltages. It's never offered or shown, and if no other flow serves the request, the answer is "no convergence".
+
+One rule tells: each pivot of Newton's Jacobian has to keep the sign that it has with no load, at every step of the method. The program doesn't search for the higher flow, so the rule has a limit on each side. It would miss two collapses that cancel in one pivot, if a single step passed them both, which none of three million generated requests did. And it can give up on a good flow that's right beside collapse, or whose cables' charging is more than the grid's short-circuit MVA, so a range may stop short there.
+
 ## Listing a farm
 A farm is a JSON file such as [meadow.json](examples/meadow.json), or `-` for standard input. Rings and parallel branches are fine. Unknown fields are refused.
 
@@ -68,19 +73,23 @@ A farm is a JSON file such as [meadow.json](examples/meadow.json), or `-` for st
 - Both ends of each range are offered, and the request one kvar further out is refused, by the limits that are named.
 - The map agrees with `solve` on 65 evenly spaced requests, which span the inverters' total rating in both directions.
 - Without `--sun`, a request is firm exactly when the map of each whole percent of sun has it. From any levels, the firm ranges have just what they all offer, and each end is an end that the map has at the level that's named, on the same side and with the same limits.
+- Solving a point, mapping a level and drawing the map always end. The proof doesn't say how soon, or rule out a crash, and the searches in it end because their rounds are counted.
 
-No proof says that a refused request is really beyond the farm. The solver may find no flow, or one with collapsed voltages, where the farm has a good one. Today it does both on some farms that have one inverter much smaller than the rest ([REVIEWS.md](REVIEWS.md)). So doubt a range that ends at "no convergence", and a refusal that shows a voltage near 0.
+No proof says that a refused request is really beyond the farm, or that a flow isn't past collapse. Both are only tested.
 
 **Checked on every call,** with a proof that the check can't be skipped or loosened: an offered point balances power at every bus to 10 VA, meets the request to half a kvar, and has every voltage and current in bounds. It exports no more than the limit, to half a kW. A refused point that has voltages balances and keeps the limit too.
 
 **Only tested:**
 - The electrical formulas behind that check, a transformer's rated currents, and giving each transformer its tap. Solutions and verdicts of generated farms are judged by a separate model in volts and ohms, and small cases by closed forms.
-- That "no convergence" is true. Newton's method is compared with a separate solver, on grids as weak as 1.5 times the inverters' MVA, with taps up to 24% from nominal. Besides the bugs in REVIEWS.md, it can miss a solution at the edge of collapse, even one that's in bounds. That's where a further Mvar from the inverters reaches the grid as less than a tenth, or as several, which takes a great deal of cable charging. With about 100 km of 33 kV cable on a grid of twice the farm's MVA, a range can end half an Mvar early. It can also miss one far above nominal voltage, or under priority, one near collapse at about 0.8 per unit.
-- That every other request in a range is offered, and no range is missed. The search bisects wherever neighbors differ in their verdict or in any step that the taps take, or a voltage or a current is heading for its bound between them. Tests put bounds at the peaks and troughs of generated farms, and where their taps briefly rest differently. Between two requests that agree, it could still miss a tap step where a voltage peaks less than about 0.00001 per unit past its deadband (which it does look for under priority), a stretch where the solver goes wrong, or a curve that turns twice. `solve` checks any one request.
+- That no flow past collapse is shown. A separate solver looks for a higher one, on grids as weak as 0.4 times the inverters' MVA.
+- That "no convergence" is true. Newton's method is compared with that solver, on grids as weak as 1.5 times the inverters' MVA, with taps up to 24% from nominal, and on farms that mix inverters of 10 kVA to 100 MVA, with any Mvar limits and weak lines. It can miss a solution at the edge of collapse, even one that's in bounds. That's where a further Mvar from the inverters reaches the grid as less than a tenth, or as several, which takes a great deal of cable charging. With about 100 km of 33 kV cable on a grid of twice the farm's MVA, a range can end half an Mvar early. It can also miss one far above nominal voltage, or under priority, one near collapse at about 0.8 per unit.
+- That every other request in a range is offered, and no range is missed. The search bisects wherever neighbors differ in their verdict or in any step that the taps take, or a voltage or a current is heading for its bound between them. Tests put bounds at the peaks and troughs of generated farms, and where their taps briefly rest differently. Between two requests that agree, it could still miss a tap step where a voltage peaks less than about 0.00001 per unit past its deadband (which it does look for under priority), a stretch where the solver goes wrong, a narrow range with no convergence on both sides, or a curve that turns twice. `solve` checks any one request.
 - What the inverters deliver within their limits: sleeping at night, and how they share a request. That they're blamed only once they have all run out.
-- That they share one ceiling, that it's the highest, and that priority raises them in the direction that's needed, and just enough. A plain model gives generated farms a ceiling and a fraction, and the controller has to reach the same export. Where several settings give that export, it may find another of them. That happens with a limit just under what the farm would export anyway, or with a limit and priority close to the inverters' utmost, where it can also miss a peak of about ten kvar.
+- That they share one ceiling, that it's the highest, and that priority raises them in the direction that's needed, and just enough. A plain model gives generated farms a ceiling and a fraction, and the controller has to reach the same export. Where several settings give that export, it may find another of them. That happens with a limit just under what the farm would export anyway, or with a limit and priority close to the inverters' utmost, where it can also miss a peak of about ten kvar. If a higher ceiling would collapse a weak line, it can miss a lower one that gives the same export.
 - Which level is named when several tie for a firm end, and that firm ranges come in order and don't touch, both against a plain model. That with `--sun` just the named levels count, and that `--firm` changes nothing else in the report. A firm range is only as sure as the map that it comes from.
-- That the search ends, what's named when a level offers nothing, the MW, losses and MW given up at a range's ends, reading the file, and the reports.
+- That the rest of a run ends, what's named when a level offers nothing, the MW, losses and MW given up at a range's ends, reading the file, and the reports.
 
 ## Speed
-On four cores, `range` takes 0.03 s for the example, 9 s for 200 inverters on 400 buses with 2 controlled taps, and about four minutes for 1,000 inverters on 2,000 buses with 10. Its time grows with the buses times the controlled taps. `solve` takes 0.04 s on the largest. A limit or priority solves several flows for each one, so it takes about three to ten times as long.
+On four cores, `range` takes 0.03 s for the example, 5 s for 200 inverters on 400 buses with 2 controlled taps, and about four minutes for 1,000 inverters on 2,000 buses with 10. Its time grows with the buses times the controlled taps. `solve` takes 0.04 s on the largest. A limit or priority solves several flows for each one, so it takes about three to ten times as long.
+
+`--firm` without `--sun` maps 101 levels in place of 11, so it takes about nine times as long. That's 0.2 s for the example and 40 s for the 200 inverters, and should be about half an hour for the 1,000.

@@ -1,5 +1,7 @@
 # Reviews
 
+Bugs 1 to 3 below have since been fixed, and the owner has settled the questions. NOTES.md has the rules.
+
 ## 2027-01-08, at f13c46b
 Two bugs, both on farms that have one inverter much smaller than the rest. The right answers come from a separate solver, written for this review from NOTES.md.
 
