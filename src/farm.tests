@@ -1,4 +1,4 @@
-const meadow: Str = embed "../examples/meadow.json"
+import ./farm_files { meadow }
 
 // The message for the example farm, once `before` has been replaced in it.
 fn complaint(before: Str, after: Str) -> Text {

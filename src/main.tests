@@ -1,24 +1,18 @@
 // These tests run the real main on a simulated machine.
 import json
 import server/scenarios { CommandResult, run_command }
-import ./samples { meadow_json }
+import ./farm_files
 
 const solve_output: Str = embed "../examples/meadow-solve.txt"
 const range_output: Str = embed "../examples/meadow-range.txt"
-const oversized_json: Str = embed "../examples/oversized.json"
 
 fn with_tool(scene: fn()) {
   scenarios.run(
     main,
     autostart: false,
-    files: [("meadow.json", meadow_json), ("oversized.json", oversized_json)],
+    files: [("meadow.json", farm_files.meadow), ("oversized.json", farm_files.oversized)],
     scene,
   )
-}
-
-// The example farm, with a deadband that's narrower than a tap step.
-fn hunting_json() -> Text {
-  meadow_json.replace(`"min_pu": 0.99, "max_pu": 1.01`, `"min_pu": 1.018, "max_pu": 1.022`)
 }
 
 test "solve reports a point that's offered" with scenarios {
@@ -41,7 +35,7 @@ test "solve says why a point isn't offered, and still shows it" with scenarios {
 
 test "solve shows inverters that may not absorb as held, when it asks them to" with scenarios {
   with_tool(() => {
-    input = meadow_json.replace(`"max_absorb_mvar": 2.64`, `"max_absorb_mvar": 0`)
+    input = farm_files.meadow.replace(`"max_absorb_mvar": 2.64`, `"max_absorb_mvar": 0`)
     stdout = run_command("solve - --mvar -5", input).stdout
     expect stdout.lines()[0] == "-5.000 Mvar at 100% sun: not offered (inverter Mvar limits)"
     expect stdout.count("held at its Mvar limit\n") == 4
@@ -57,7 +51,7 @@ test "solve reports hunting with its sequence, and shows no voltages" with scena
       Disconnected: spare
 
       """
-    expect run_command("solve - --sun 50", input: hunting_json())
+    expect run_command("solve - --sun 50", input: farm_files.hunting())
       == CommandResult { exit_code: 1, stdout }
   })
 }
@@ -66,10 +60,11 @@ test "bad input exits with 2" with scenarios {
   with_tool(() => {
     expect run_command("solve x")
       == CommandResult { exit_code: 2, stderr: "solarflow: \"x\": no such file or folder\n" }
-    expect run_command("solve -", input: meadow_json.replace("spare", "main")) == CommandResult {
-      exit_code: 2,
-      stderr: "solarflow: two pieces of equipment are named main\n",
-    }
+    expect run_command("solve -", input: farm_files.meadow.replace("spare", "main"))
+      == CommandResult {
+        exit_code: 2,
+        stderr: "solarflow: two pieces of equipment are named main\n",
+      }
 
     for option in [
       "--sun 101", "--sun nan", "--mvar 1.2345", "--grid-voltage 0", "--max-export nan",
@@ -107,7 +102,7 @@ test "solve offers each end that range prints, and names the same limit just bey
 
 test "range takes chosen levels, and exits with 1 if one offers nothing" with scenarios {
   with_tool(() => {
-    thin = meadow_json.replace(`"max_amps": 150`, `"max_amps": 100`)
+    thin = farm_files.meadow.replace(`"max_amps": 150`, `"max_amps": 100`)
     result = run_command("range - --sun 100 --sun 12.5 --sun 100", input: thin)
     lines = result.stdout.lines().map(line => line.words().list().join(" "))
 
@@ -124,7 +119,7 @@ test "solve prints JSON" with scenarios {
     expect held.at("solution").at("export_mvar").float().is_near(4.5, 1e-6)
     expect held.at("solution").at("inverters").item(0).at("hold").text() == "rating"
 
-    hunting = json.parse(run_command("solve - --sun 50 --json", input: hunting_json()).stdout)
+    hunting = json.parse(run_command("solve - --sun 50 --json", input: farm_files.hunting()).stdout)
     expect not hunting.at("offered").bool()
     expect hunting.at("hunting").item(0).at("positions").decode<List<Int>>() == [-1, -2]
   })
@@ -193,14 +188,15 @@ test "range shows what's given up at each end" with scenarios {
            absorbing       █ offered   ░ partly offered        supplying
 
       """
-    input = oversized_json.replace(`"max_export_mw": 14`, `"max_export_mw": 14, "voltage_pu": 0.98`)
+    input =
+      farm_files.oversized.replace(`"max_export_mw": 14`, `"max_export_mw": 14, "voltage_pu": 0.98`)
     expect run_command("range - --sun 0 --sun 50 --sun 100", input) == CommandResult { stdout }
   })
 }
 
 test "a level that offers nothing keeps its reason under its heading" with scenarios {
   with_tool(() => {
-    input = oversized_json.replace(`"max_amps": 300`, `"max_amps": 100`)
+    input = farm_files.oversized.replace(`"max_amps": 300`, `"max_amps": 100`)
     expect run_command("range - --sun 100", input).stdout.lines()[1..3] == [
       "Sun     Mvar  MW  Given up  kW lost  Limited by",
       "100%    none                         current in feeder",
@@ -224,7 +220,7 @@ test "an export limit out of bounds is bad input, and is named" with scenarios {
       by_option = run_command("range meadow.json --max-export {mw}")
       expect by_option.exit_code == 2 and by_option.stderr.contains("--max-export")
 
-      input = oversized_json.replace(`"max_export_mw": 14`, `"max_export_mw": ` + mw)
+      input = farm_files.oversized.replace(`"max_export_mw": 14`, `"max_export_mw": ` + mw)
       by_file = run_command("range -", input)
       expect by_file.exit_code == 2 and by_file.stdout == ""
       expect by_file.stderr.contains("max_export_mw")
@@ -250,15 +246,6 @@ test "JSON always has the MW that are given up" with scenarios {
   })
 }
 
-// With no cables, nothing is lost.
-const one_bus_json = """
-  \{"frequency_hz": 50, "grid": \{"bus": "grid"}, "buses": [\{"name": "grid", "kv": 33}],
-   "inverters": [
-     \{"name": "a", "bus": "grid", "mva": 5, "peak_mw": 6},
-     \{"name": "b", "bus": "grid", "mva": 10, "peak_mw": 10, "max_supply_mvar": 2.8},
-     \{"name": "c", "bus": "grid", "mva": 5, "peak_mw": 3}]}
-  """
-
 test "--reactive-priority gives up MW to meet the request" with scenarios {
   with_tool(() => {
     stdout = """
@@ -276,7 +263,7 @@ test "--reactive-priority gives up MW to meet the request" with scenarios {
       c         3.000     0.000  4.000   87.5  held at its rating
 
       """
-    expect run_command("solve - --mvar 9.8 --reactive-priority", input: one_bus_json)
+    expect run_command("solve - --mvar 9.8 --reactive-priority", input: farm_files.one_bus)
       == CommandResult { stdout }
   })
 }
@@ -298,7 +285,7 @@ test "a request beyond priority is refused with every inverter at its utmost" wi
       c         0.000     3.000  5.000   87.5  held at its rating
 
       """
-    expect run_command("solve - --mvar 13 --reactive-priority", input: one_bus_json)
+    expect run_command("solve - --mvar 13 --reactive-priority", input: farm_files.one_bus)
       == CommandResult { stdout, exit_code: 1 }
   })
 }
@@ -320,7 +307,7 @@ test "MW that one inverter gives up for Mvar are made up by another, to the limi
       c         3.000     0.000  4.000   87.5  held at its rating
 
       """
-    input = one_bus_json.replace(`{"bus": "grid"}`, `{"bus": "grid", "max_export_mw": 10}`)
+    input = farm_files.one_bus.replace(`{"bus": "grid"}`, `{"bus": "grid", "max_export_mw": 10}`)
     expect run_command("solve - --mvar 10.3 --max-export 16.1 --reactive-priority", input)
       == CommandResult { stdout }
   })
@@ -376,7 +363,7 @@ test "MW aren't given up to relieve a current" with scenarios {
       Disconnected: spare
 
       """
-    input = oversized_json
+    input = farm_files.oversized
       .replace(`, "max_export_mw": 14`, "")
       .replace(`"max_amps": 300`, `"max_amps": 230`)
     expect run_command("solve - --mvar -6 --reactive-priority", input)
@@ -389,11 +376,6 @@ test "priority shows what's given up, even if that's nothing" with scenarios {
     expect run_command("solve meadow.json --reactive-priority").stdout.lines()[3]
       == "Given up: 0.000 MW"
   })
-}
-
-// The oversized farm, with no export limit and a feeder that can carry it all.
-fn unlimited_json() -> Text {
-  oversized_json.replace(`, "max_export_mw": 14`, "").replace(`"max_amps": 300`, `"max_amps": 400`)
 }
 
 test "--firm adds the range that every level offers" with scenarios {
@@ -447,7 +429,7 @@ test "--firm adds the range that every level offers" with scenarios {
       to     1.804  100%  inverter ratings, inverter Mvar limits
 
       """
-    input = unlimited_json()
+    input = farm_files.unlimited()
     expect run_command("range - --firm", input) == CommandResult { stdout }
   })
 }
@@ -478,7 +460,7 @@ test "with --sun, only those levels count as firm, with the run's export limit" 
       to      9.099  70%  inverter ratings, inverter Mvar limits
 
       """
-    input = unlimited_json()
+    input = farm_files.unlimited()
     expect run_command("range - --sun 100 --sun 70 --sun 60 --max-export 14 --firm", input)
       == CommandResult { stdout }
   })
@@ -510,7 +492,7 @@ test "the firm ends may be equal, and the lowest level that ties is named" with 
       to    -1.516  90%  inverter ratings
 
       """
-    input = unlimited_json().replace(`"peak_mw": 3,`, `"peak_mw": 6,`)
+    input = farm_files.unlimited().replace(`"peak_mw": 3,`, `"peak_mw": 6,`)
     expect run_command("range - --firm --sun 100 --sun 50 --sun 90", input)
       == CommandResult { stdout }
   })
@@ -536,7 +518,7 @@ test "one level's range is firm, with the run's grid voltage and priority" with 
       to     10.914  100%  inverter Mvar limits
 
       """
-    input = unlimited_json()
+    input = farm_files.unlimited()
     expect run_command("range - --sun 100 --grid-voltage 1.03 --reactive-priority --firm", input)
       == CommandResult { stdout }
   })
@@ -566,7 +548,7 @@ test "nothing is firm if the ends cross, though every level offers something" wi
       Firm: none
 
       """
-    input = unlimited_json()
+    input = farm_files.unlimited()
       .replace(`"peak_mw": 3,`, `"peak_mw": 6,`)
       .replace(`, "reactive_at_night": false`, "")
       .replace(`"peak_mw"`, `"reactive_at_night": false, "peak_mw"`)
@@ -595,7 +577,7 @@ test "nothing is firm if a level offers nothing" with scenarios {
       Firm: none
 
       """
-    input = unlimited_json().replace(`"max_amps": 400`, `"max_amps": 220`)
+    input = farm_files.overloaded()
     expect run_command("range - --sun 50 --sun 100 --firm", input)
       == CommandResult { stdout, exit_code: 1 }
   })
@@ -603,7 +585,7 @@ test "nothing is firm if a level offers nothing" with scenarios {
 
 test "solve doesn't take --firm" with scenarios {
   with_tool(() => {
-    result = run_command("solve - --firm", input: unlimited_json())
+    result = run_command("solve - --firm", input: farm_files.unlimited())
     expect result.exit_code == 2 and result.stdout == "" and result.stderr.contains("--firm")
   })
 }
@@ -646,8 +628,8 @@ test "a gap splits the firm range in two" with scenarios {
 test "JSON gains firm and nothing else, and each end is a copy with its level" with scenarios {
   with_tool(() => {
     command = "range - --sun 100 --sun 90 --sun 50 --json"
-    plain = json.parse(run_command(command, input: unlimited_json()).stdout)
-    result = run_command("{command} --firm", input: unlimited_json())
+    plain = json.parse(run_command(command, input: farm_files.unlimited()).stdout)
+    result = run_command("{command} --firm", input: farm_files.unlimited())
     expect result.exit_code == 0
     expect plain.root().entries().map(member => member.name) == ["levels", "disconnected"]
 
@@ -660,7 +642,7 @@ test "JSON gains firm and nothing else, and each end is a copy with its level" w
 
 test "JSON has an empty list if nothing is firm" with scenarios {
   with_tool(() => {
-    input = unlimited_json().replace(`"max_amps": 400`, `"max_amps": 220`)
+    input = farm_files.overloaded()
     result = run_command("range - --sun 50 --sun 100 --firm --json", input)
     expect result.exit_code == 1 and json.parse(result.stdout).at("firm").json() == "[]"
   })
@@ -699,50 +681,25 @@ test "one firm end may be at a level that's shown, and the other at one that isn
   })
 }
 
-// Only "a" has Mvar. The sun fills it at 85%, and just above that the export limit frees it again.
-const pinched_json = """
-  \{"frequency_hz": 50, "grid": \{"bus": "grid", "max_export_mw": 13.55},
-   "buses": [\{"name": "grid", "kv": 33}, \{"name": "field", "kv": 33}],
-   "cables": [\{"name": "line", "from": "grid", "to": "field", "km": 1,
-     "r_ohm_per_km": 0, "x_ohm_per_km": 0.1, "max_amps": 400}],
-   "inverters": [
-     \{"name": "a", "bus": "field", "mva": 5, "peak_mw": 5.9},
-     \{"name": "b", "bus": "field", "mva": 20, "peak_mw": 10,
-      "max_supply_mvar": 0, "max_absorb_mvar": 0}]}
-  """
-
 test "a level that isn't shown counts in JSON and in the exit code" with scenarios {
   set_time_limit(120s)
   with_tool(() => {
-    report = json.parse(run_command("range - --firm --json", input: pinched_json).stdout)
-    plain = json.parse(run_command("range - --json", input: pinched_json).stdout)
-    alone = json.parse(run_command("range - --sun 85 --firm --json", input: pinched_json).stdout)
+    report = json.parse(run_command("range - --firm --json", input: farm_files.pinched).stdout)
+    plain = json.parse(run_command("range - --json", input: farm_files.pinched).stdout)
+    alone =
+      json.parse(run_command("range - --sun 85 --firm --json", input: farm_files.pinched).stdout)
     expect report.at("levels").json() == plain.at("levels").json()
     expect report.at("firm").json() == alone.at("firm").json()
     expect report.at("firm").item(0).at("to").at("mvar").float() == -0.017
 
     // At night it then offers only 0.
-    input = pinched_json.replace(`"peak_mw": 5.9`, `"peak_mw": 5.9, "reactive_at_night": false`)
+    input =
+      farm_files.pinched.replace(`"peak_mw": 5.9`, `"peak_mw": 5.9, "reactive_at_night": false`)
     result = run_command("range - --firm", input)
     expect result.exit_code == 1 and result.stdout.ends_with("\nFirm: none\n")
     expect run_command("range - --sun 0 --sun 80 --sun 90 --firm", input).exit_code == 0
   })
 }
-
-// A field that may only absorb, beside a small roof.
-const absorber_json = """
-  \{"frequency_hz": 50, "grid": \{"bus": "grid"},
-   "buses": [\{"name": "grid", "kv": 33}, \{"name": "big", "kv": 0.69},
-     \{"name": "small", "kv": 0.4}],
-   "transformers": [
-     \{"name": "big-tx", "high": "grid", "low": "big", "mva": 11, "impedance_percent": 6,
-      "load_loss_kw": 80},
-     \{"name": "small-tx", "high": "grid", "low": "small", "mva": 0.25, "impedance_percent": 6,
-      "load_loss_kw": 3}],
-   "inverters": [
-     \{"name": "field", "bus": "big", "mva": 10, "peak_mw": 8, "max_supply_mvar": 0},
-     \{"name": "roof", "bus": "small", "mva": 0.2, "peak_mw": 0.16}]}
-  """
 
 test "a field that may only absorb does so up to its rating, beside a small roof" with scenarios {
   with_tool(() => {
@@ -765,7 +722,7 @@ test "a field that may only absorb does so up to its rating, beside a small roof
       to    -0.232  100%  inverter Mvar limits, inverter ratings
 
       """
-    expect run_command("range - --sun 50 --sun 100 --firm", input: absorber_json)
+    expect run_command("range - --sun 50 --sun 100 --firm", input: farm_files.absorber)
       == CommandResult { stdout }
   })
 }
@@ -791,27 +748,11 @@ test "solve offers what that field absorbs" with scenarios {
       roof      0.080  -0.038   128.8
 
       """
-    expect run_command("solve - --sun 50 --mvar -2.07", input: absorber_json)
+    expect run_command("solve - --sun 50 --mvar -2.07", input: farm_files.absorber)
       == CommandResult { stdout }
-    expect run_command("solve - --sun 50 --mvar -4", input: absorber_json).exit_code == 0
+    expect run_command("solve - --sun 50 --mvar -4", input: farm_files.absorber).exit_code == 0
   })
 }
-
-// A field with Mvar limits, and a roof of less than a thousandth of its size.
-const tiny_roof_json = """
-  \{"frequency_hz": 50, "grid": \{"bus": "grid"},
-   "buses": [\{"name": "grid", "kv": 132}, \{"name": "big", "kv": 33},
-     \{"name": "small", "kv": 0.4}],
-   "transformers": [
-     \{"name": "big-tx", "high": "grid", "low": "big", "mva": 110, "impedance_percent": 12,
-      "load_loss_kw": 400},
-     \{"name": "small-tx", "high": "big", "low": "small", "mva": 0.1, "impedance_percent": 4,
-      "load_loss_kw": 1.5}],
-   "inverters": [
-     \{"name": "field", "bus": "big", "mva": 100, "peak_mw": 90,
-      "max_supply_mvar": 33, "max_absorb_mvar": 33},
-     \{"name": "roof", "bus": "small", "mva": 0.08, "peak_mw": 0.05}]}
-  """
 
 test "requests just past a field's Mvar limit are offered, beside a tiny roof" with scenarios {
   with_tool(() => {
@@ -834,26 +775,15 @@ test "requests just past a field's Mvar limit are offered, beside a tiny roof" w
       roof       0.050   -0.018    79.1
 
       """
-    expect run_command("solve - --mvar -33.04", input: tiny_roof_json) == CommandResult { stdout }
+    expect run_command("solve - --mvar -33.04", input: farm_files.tiny_roof)
+      == CommandResult { stdout }
 
     for kvar in -33_062..=-33_027 {
-      result = run_command("solve - --mvar {Mvar.units(kvar)}", input: tiny_roof_json)
+      result = run_command("solve - --mvar {Mvar.units(kvar)}", input: farm_files.tiny_roof)
       expect result.exit_code == 0 and result.stdout.contains("small    0.389  0.9724")
     }
   })
 }
-
-// The grid has 1.5 times the farm's MVA.
-const long_cable_json = """
-  \{"frequency_hz": 50,
-   "grid": \{"bus": "grid", "voltage_pu": 0.97, "short_circuit_mva": 4.5, "x_over_r": 2},
-   "buses": [\{"name": "grid", "kv": 33}, \{"name": "site", "kv": 33}, \{"name": "lv", "kv": 0.69}],
-   "cables": [\{"name": "line", "from": "grid", "to": "site", "km": 25,
-     "r_ohm_per_km": 0.16, "x_ohm_per_km": 0.12, "c_nf_per_km": 200, "max_amps": 400}],
-   "transformers": [\{"name": "tx", "high": "site", "low": "lv", "mva": 3.6,
-     "impedance_percent": 6, "load_loss_kw": 30}],
-   "inverters": [\{"name": "pv", "bus": "lv", "mva": 3, "peak_mw": 2.1}]}
-  """
 
 test "under priority, a map of a weak grid ends" with scenarios {
   with_tool(() => {
@@ -877,7 +807,7 @@ test "under priority, a map of a weak grid ends" with scenarios {
       """
     expect run_command(
       "range - --reactive-priority --sun 41 --sun 42 --sun 45",
-      input: long_cable_json,
+      input: farm_files.long_cable,
     ) == CommandResult { stdout }
   })
 }
@@ -892,7 +822,7 @@ test "so does its firm range" with scenarios {
       to     0.060  100%  high voltage at site
 
       """
-    result = run_command("range - --reactive-priority --firm", input: long_cable_json)
+    result = run_command("range - --reactive-priority --firm", input: farm_files.long_cable)
     expect result.exit_code == 0 and result.stdout.ends_with(firm_table)
   })
 }
@@ -900,8 +830,10 @@ test "so does its firm range" with scenarios {
 test "a request just beyond the spare room on that grid is refused" with scenarios {
   with_tool(() => {
     for mvar in ["8.834", "8.835"] {
-      result =
-        run_command("solve - --reactive-priority --sun 40 --mvar {mvar}", input: long_cable_json)
+      result = run_command(
+        "solve - --reactive-priority --sun 40 --mvar {mvar}",
+        input: farm_files.long_cable,
+      )
       expect result.exit_code == 1
       expect result.stdout.lines()[0]
         .ends_with("not offered (high voltage at grid, high voltage at site, high voltage at lv)")
@@ -909,22 +841,11 @@ test "a request just beyond the spare room on that grid is refused" with scenari
   })
 }
 
-// The grid has only the farm's own MVA.
-const weakest_grid_json = """
-  \{"frequency_hz": 50, "grid": \{"bus": "grid", "short_circuit_mva": 5, "x_over_r": 3},
-   "buses": [\{"name": "grid", "kv": 33}, \{"name": "site", "kv": 33}, \{"name": "lv", "kv": 0.69}],
-   "cables": [\{"name": "line", "from": "grid", "to": "site", "km": 10,
-     "r_ohm_per_km": 0.2, "x_ohm_per_km": 0.12, "c_nf_per_km": 200, "max_amps": 400}],
-   "transformers": [\{"name": "tx", "high": "site", "low": "lv", "mva": 6,
-     "impedance_percent": 6, "load_loss_kw": 50}],
-   "inverters": [\{"name": "pv", "bus": "lv", "mva": 5, "peak_mw": 6}]}
-  """
-
 test "a request that only a flow past collapse would serve gets no convergence" with scenarios {
   with_tool(() => {
     for kvar in 850..933 {
       mvar = Mvar.units(kvar)
-      expect run_command("solve - --sun 80 --mvar {mvar}", input: weakest_grid_json)
+      expect run_command("solve - --sun 80 --mvar {mvar}", input: farm_files.weakest_grid)
         == CommandResult {
           exit_code: 1,
           stdout: "{mvar} Mvar at 80% sun: not offered (no convergence)\n",
@@ -942,24 +863,10 @@ test "a range stops short of collapse" with scenarios {
       to    0.979  80%  high voltage at lv
 
       """
-    expect run_command("range - --sun 80 --firm", input: weakest_grid_json).stdout
+    expect run_command("range - --sun 80 --firm", input: farm_files.weakest_grid).stdout
       .ends_with(firm_table)
   })
 }
-
-// The cable to the shed would collapse if the roof absorbed all that it can.
-const thin_cable_json = """
-  \{"frequency_hz": 50, "grid": \{"bus": "grid"},
-   "buses": [\{"name": "grid", "kv": 33}, \{"name": "big", "kv": 0.69},
-     \{"name": "shed", "kv": 0.69}],
-   "cables": [\{"name": "thin", "from": "big", "to": "shed", "km": 6,
-     "r_ohm_per_km": 0.4, "x_ohm_per_km": 0.35, "max_amps": 150}],
-   "transformers": [\{"name": "tx", "high": "grid", "low": "big", "mva": 11,
-     "impedance_percent": 6, "load_loss_kw": 80}],
-   "inverters": [
-     \{"name": "field", "bus": "big", "mva": 10, "peak_mw": 8, "max_absorb_mvar": 0},
-     \{"name": "roof", "bus": "shed", "mva": 0.1, "peak_mw": 0.04}]}
-  """
 
 test "a roof on a thin cable is used as far as its voltage allows" with scenarios {
   with_tool(() => {
@@ -970,22 +877,11 @@ test "a roof on a thin cable is used as far as its voltage allows" with scenario
       to    -0.369  100%  high voltage at shed
 
       """
-    expect run_command("range - --sun 100 --firm", input: thin_cable_json).stdout
+    expect run_command("range - --sun 100 --firm", input: farm_files.thin_cable).stdout
       .ends_with(firm_table)
-    expect run_command("solve - --mvar -0.39", input: thin_cable_json).exit_code == 0
+    expect run_command("solve - --mvar -0.39", input: farm_files.thin_cable).exit_code == 0
   })
 }
-
-// The sun fills the field, whose line loses less as it supplies Mvar.
-const lossy_line_json = """
-  \{"frequency_hz": 50, "grid": \{"bus": "grid", "max_export_mw": 43.28},
-   "buses": [\{"name": "grid", "kv": 33}, \{"name": "far", "kv": 33}],
-   "cables": [\{"name": "line", "from": "grid", "to": "far", "km": 15,
-     "r_ohm_per_km": 0.15, "x_ohm_per_km": 0.4, "max_amps": 1000}],
-   "inverters": [
-     \{"name": "field", "bus": "far", "mva": 45, "peak_mw": 50},
-     \{"name": "yard", "bus": "grid", "mva": 6, "peak_mw": 2}]}
-  """
 
 test "under priority, a range has no gap where the export rises to its limit" with scenarios {
   with_tool(() => {
@@ -996,9 +892,12 @@ test "under priority, a range has no gap where the export rises to its limit" wi
       to      4.125  100%  high voltage at far
 
       """
-    result = run_command("range - --sun 100 --reactive-priority --firm", input: lossy_line_json)
+    result =
+      run_command("range - --sun 100 --reactive-priority --firm", input: farm_files.lossy_line)
     expect result.stdout.ends_with(firm_table)
-    expect run_command("solve - --mvar -4 --reactive-priority", input: lossy_line_json).exit_code
-      == 0
+    expect run_command(
+      "solve - --mvar -4 --reactive-priority",
+      input: farm_files.lossy_line,
+    ).exit_code == 0
   })
 }

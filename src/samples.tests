@@ -1,10 +1,9 @@
 // Farms that the tests of several modules share.
 import random
 import ./farm { Farm }
+import ./farm_files
 
-pub const meadow_json: Str = embed "../examples/meadow.json"
-
-pub fn meadow() -> Farm { farm.parse(meadow_json) }
+pub fn meadow() -> Farm { farm.parse(farm_files.meadow) }
 
 // A 10 MVA inverter with 8 MW of panels, at the end of a 10 kV cable from a stiff grid.
 pub fn one_cable(r_ohms: F64, x_ohms: F64) -> Farm {
