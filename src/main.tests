@@ -590,6 +590,12 @@ test "solve doesn't take --firm" with scenarios {
   })
 }
 
+// With --firm, the command succeeds, and prints this table after all that it prints without.
+fn expect_firm_table(command: Str, firm_table: Str, input: Str = "") {
+  stdout = run_command(command, input).stdout + firm_table
+  expect run_command("{command} --firm", input) == CommandResult { stdout }
+}
+
 test "a firm range doesn't start in a gap of another level" with scenarios {
   set_time_limit(120s)
   with_tool(() => {
@@ -603,8 +609,7 @@ test "a firm range doesn't start in a gap of another level" with scenarios {
       to     4.896  100%  inverter ratings
 
       """
-    expect run_command("range meadow.json --firm")
-      == CommandResult { stdout: range_output + firm_table }
+    expect_firm_table("range meadow.json", firm_table)
   })
 }
 
@@ -619,9 +624,7 @@ test "a gap splits the firm range in two" with scenarios {
       to     4.896  100%  inverter ratings
 
       """
-    command = "range meadow.json --sun 50 --sun 100"
-    expect run_command("{command} --firm")
-      == CommandResult { stdout: run_command(command).stdout + firm_table }
+    expect_firm_table("range meadow.json --sun 50 --sun 100", firm_table)
   })
 }
 
@@ -659,9 +662,7 @@ test "the firm range holds between the levels that are shown, and may name one o
       to     3.833  81%  inverter ratings, inverter Mvar limits
 
       """
-    command = "range oversized.json --max-export 16"
-    expect run_command("{command} --firm")
-      == CommandResult { stdout: run_command(command).stdout + firm_table }
+    expect_firm_table("range oversized.json --max-export 16", firm_table)
   })
 }
 
@@ -675,9 +676,7 @@ test "one firm end may be at a level that's shown, and the other at one that isn
       to     6.178  97%  inverter ratings
 
       """
-    command = "range meadow.json --max-export 15"
-    expect run_command("{command} --firm")
-      == CommandResult { stdout: run_command(command).stdout + firm_table }
+    expect_firm_table("range meadow.json --max-export 15", firm_table)
   })
 }
 
@@ -822,8 +821,7 @@ test "so does its firm range" with scenarios {
       to     0.060  100%  high voltage at site
 
       """
-    result = run_command("range - --reactive-priority --firm", input: farm_files.long_cable)
-    expect result.exit_code == 0 and result.stdout.ends_with(firm_table)
+    expect_firm_table("range - --reactive-priority", firm_table, input: farm_files.long_cable)
   })
 }
 
@@ -863,8 +861,7 @@ test "a range stops short of collapse" with scenarios {
       to    0.979  80%  high voltage at lv
 
       """
-    expect run_command("range - --sun 80 --firm", input: farm_files.weakest_grid).stdout
-      .ends_with(firm_table)
+    expect_firm_table("range - --sun 80", firm_table, input: farm_files.weakest_grid)
   })
 }
 
@@ -877,8 +874,7 @@ test "a roof on a thin cable is used as far as its voltage allows" with scenario
       to    -0.369  100%  high voltage at shed
 
       """
-    expect run_command("range - --sun 100 --firm", input: farm_files.thin_cable).stdout
-      .ends_with(firm_table)
+    expect_firm_table("range - --sun 100", firm_table, input: farm_files.thin_cable)
     expect run_command("solve - --mvar -0.39", input: farm_files.thin_cable).exit_code == 0
   })
 }
@@ -892,9 +888,11 @@ test "under priority, a range has no gap where the export rises to its limit" wi
       to      4.125  100%  high voltage at far
 
       """
-    result =
-      run_command("range - --sun 100 --reactive-priority --firm", input: farm_files.lossy_line)
-    expect result.stdout.ends_with(firm_table)
+    expect_firm_table(
+      "range - --sun 100 --reactive-priority",
+      firm_table,
+      input: farm_files.lossy_line,
+    )
     expect run_command(
       "solve - --mvar -4 --reactive-priority",
       input: farm_files.lossy_line,
