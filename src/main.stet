@@ -26,7 +26,7 @@ type Command =
   | solve(farm: cli.FileOrDash, Solve)  // report the voltages, currents and losses at one point
   | range(farm: cli.FileOrDash, Range)  // map the reactive power on offer, and what limits it
 
-type Mvar = Decimal(3)
+pub type Mvar = Decimal(3)
 
 data Solve {
   sun: Sunshine = 100.0,  // the level of sunshine

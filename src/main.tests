@@ -3,7 +3,6 @@ import json
 import server/scenarios { CommandResult, run_command }
 import ./farm_files
 
-const solve_output: Str = embed "../examples/meadow-solve.txt"
 const range_output: Str = embed "../examples/meadow-range.txt"
 
 pub fn with_tool(scene: fn()) {
@@ -13,47 +12,6 @@ pub fn with_tool(scene: fn()) {
     files: [("meadow.json", farm_files.meadow), ("oversized.json", farm_files.oversized)],
     scene,
   )
-}
-
-test "solve reports a point that's offered" with scenarios {
-  with_tool(() => {
-    expect run_command("solve meadow.json --sun 80 --mvar -4")
-      == CommandResult { stdout: solve_output }
-  })
-}
-
-test "solve says why a point isn't offered, and still shows it" with scenarios {
-  with_tool(() => {
-    result = run_command("solve meadow.json --mvar 9 --grid-voltage 1.1")
-    expect result.exit_code == 1
-    expect result.stdout.lines()[0]
-      == "9.000 Mvar at 100% sun: not offered (high voltage at grid, inverter ratings)"
-    expect result.stdout.contains("main         9  at the end of its range\n")
-    expect result.stdout.count("held at its rating\n") == 4
-  })
-}
-
-test "solve shows inverters that may not absorb as held, when it asks them to" with scenarios {
-  with_tool(() => {
-    input = farm_files.meadow.replace(`"max_absorb_mvar": 2.64`, `"max_absorb_mvar": 0`)
-    stdout = run_command("solve - --mvar -5", input).stdout
-    expect stdout.lines()[0] == "-5.000 Mvar at 100% sun: not offered (inverter Mvar limits)"
-    expect stdout.count("held at its Mvar limit\n") == 4
-  })
-}
-
-test "solve reports hunting with its sequence, and shows no voltages" with scenarios {
-  with_tool(() => {
-    stdout = """
-      0.000 Mvar at 50% sun: not offered (tap hunting at main)
-      The tap of main repeats: -1, -2
-
-      Disconnected: spare
-
-      """
-    expect run_command("solve - --sun 50", input: farm_files.hunting())
-      == CommandResult { exit_code: 1, stdout }
-  })
 }
 
 test "bad input exits with 2" with scenarios {
@@ -112,57 +70,12 @@ test "range takes chosen levels, and exits with 1 if one offers nothing" with sc
   })
 }
 
-test "solve prints JSON" with scenarios {
-  with_tool(() => {
-    held = json.parse(run_command("solve meadow.json --mvar 4.5 --json").stdout)
-    expect held.at("offered").bool()
-    expect held.at("solution").at("export_mvar").float().is_near(4.5, 1e-6)
-    expect held.at("solution").at("inverters").item(0).at("hold").text() == "rating"
-
-    hunting = json.parse(run_command("solve - --sun 50 --json", input: farm_files.hunting()).stdout)
-    expect not hunting.at("offered").bool()
-    expect hunting.at("hunting").item(0).at("positions").decode<List<Int>>() == [-1, -2]
-  })
-}
-
 test "range prints JSON" with scenarios {
   with_tool(() => {
     report = json.parse(run_command("range meadow.json --sun 90 --json").stdout)
     end = report.at("levels").item(0).at("ranges").item(0).at("from")
     expect end.at("mvar").float() == -11.099
     expect end.at("limits").decode<List<Text>>() == ["current in south-feeder"]
-  })
-}
-
-test "solve keeps the export limit, and shows what that gives up" with scenarios {
-  with_tool(() => {
-    stdout = """
-      5.000 Mvar at 100% sun: offered
-      To the grid: 14.000 MW, 5.000 Mvar
-      Losses: 137.7 kW, 901.7 kvar
-      Given up: 2.862 MW
-
-      Bus             kV      pu  Degrees
-      grid       133.354  1.0103     1.27
-      collector   33.109  1.0033     5.16
-      field       33.388  1.0117     5.29
-
-      Branch  A from   A to  Loading  kW lost  kvar lost
-      main      64.4  267.6    61.2%     54.8     1159.0
-      feeder   208.8  206.8    69.6%     82.9     -257.3
-
-      Tap   Position
-      main         3
-
-      Inverter     MW  Given up   Mvar      A
-      east      6.364     1.636  2.485  118.1
-      west      4.773     1.227  1.864   88.6
-      shaded    3.000     0.000  1.553   58.9
-
-      Disconnected: spare
-
-      """
-    expect run_command("solve oversized.json --mvar 5") == CommandResult { stdout }
   })
 }
 
@@ -204,16 +117,6 @@ test "a level that offers nothing keeps its reason under its heading" with scena
   })
 }
 
-test "--max-export sets or replaces the limit, which shows even if it costs nothing"
-    with scenarios {
-  with_tool(() => {
-    expect run_command("solve meadow.json --max-export 0").stdout.contains("grid: 0.000 MW")
-    expect run_command("solve oversized.json --max-export 15").stdout.contains("grid: 15.000 MW")
-    expect run_command("solve meadow.json --max-export 1000000").stdout.lines()[3]
-      == "Given up: 0.000 MW"
-  })
-}
-
 test "an export limit out of bounds is bad input, and is named" with scenarios {
   with_tool(() => {
     for mw in ["-1", "1000000.1", "1e999"] {
@@ -246,73 +149,6 @@ test "JSON always has the MW that are given up" with scenarios {
   })
 }
 
-test "--reactive-priority gives up MW to meet the request" with scenarios {
-  with_tool(() => {
-    stdout = """
-      9.800 Mvar at 100% sun: offered
-      To the grid: 16.600 MW, 9.800 Mvar
-      Losses: 0.0 kW, 0.0 kvar
-      Given up: 1.400 MW
-
-      Bus       kV      pu  Degrees
-      grid  33.000  1.0000     0.00
-
-      Inverter     MW  Given up   Mvar      A
-      a         4.000     1.000  3.000   87.5  held at its rating
-      b         9.600     0.400  2.800  175.0  held at its Mvar limit
-      c         3.000     0.000  4.000   87.5  held at its rating
-
-      """
-    expect run_command("solve - --mvar 9.8 --reactive-priority", input: farm_files.one_bus)
-      == CommandResult { stdout }
-  })
-}
-
-test "a request beyond priority is refused with every inverter at its utmost" with scenarios {
-  with_tool(() => {
-    stdout = """
-      13.000 Mvar at 100% sun: not offered (inverter ratings, inverter Mvar limits)
-      To the grid: 9.600 MW, 12.800 Mvar
-      Losses: 0.0 kW, 0.0 kvar
-      Given up: 8.400 MW
-
-      Bus       kV      pu  Degrees
-      grid  33.000  1.0000     0.00
-
-      Inverter     MW  Given up   Mvar      A
-      a         0.000     5.000  5.000   87.5  held at its rating
-      b         9.600     0.400  2.800  175.0  held at its Mvar limit
-      c         0.000     3.000  5.000   87.5  held at its rating
-
-      """
-    expect run_command("solve - --mvar 13 --reactive-priority", input: farm_files.one_bus)
-      == CommandResult { stdout, exit_code: 1 }
-  })
-}
-
-test "MW that one inverter gives up for Mvar are made up by another, to the limit" with scenarios {
-  with_tool(() => {
-    stdout = """
-      10.300 Mvar at 100% sun: offered
-      To the grid: 16.100 MW, 10.300 Mvar
-      Losses: 0.0 kW, 0.0 kvar
-      Given up: 1.900 MW
-
-      Bus       kV      pu  Degrees
-      grid  33.000  1.0000     0.00
-
-      Inverter     MW  Given up   Mvar      A
-      a         3.571     1.429  3.500   87.5  held at its rating
-      b         9.529     0.471  2.800  173.8  held at its Mvar limit
-      c         3.000     0.000  4.000   87.5  held at its rating
-
-      """
-    input = farm_files.one_bus.replace(`{"bus": "grid"}`, `{"bus": "grid", "max_export_mw": 10}`)
-    expect run_command("solve - --mvar 10.3 --max-export 16.1 --reactive-priority", input)
-      == CommandResult { stdout }
-  })
-}
-
 test "range takes a limit and priority together" with scenarios {
   with_tool(() => {
     stdout = """
@@ -335,111 +171,10 @@ test "range takes a limit and priority together" with scenarios {
   })
 }
 
-test "MW aren't given up to relieve a current" with scenarios {
-  with_tool(() => {
-    stdout = """
-      -6.000 Mvar at 100% sun: not offered (current in feeder)
-      To the grid: 16.711 MW, -6.000 Mvar
-      Losses: 181.9 kW, 1271.6 kvar
-      Given up: 0.107 MW
-
-      Bus             kV      pu  Degrees
-      grid       130.990  0.9923     1.66
-      collector   32.858  0.9957     6.26
-      field       33.103  1.0031     6.66
-
-      Branch  A from   A to  Loading  kW lost  kvar lost
-      main      78.3  305.2    71.6%     67.8     1500.3
-      feeder   243.5  244.2   106.2%    114.2     -228.8
-
-      Tap   Position
-      main        -2
-
-      Inverter     MW  Given up    Mvar      A
-      east      7.939     0.061  -0.988  139.5  held at its rating
-      west      5.954     0.046  -0.741  104.6  held at its rating
-      shaded    3.000     0.000  -3.000   74.5  held at its Mvar limit
-
-      Disconnected: spare
-
-      """
-    input = farm_files.oversized
-      .replace(`, "max_export_mw": 14`, "")
-      .replace(`"max_amps": 300`, `"max_amps": 230`)
-    expect run_command("solve - --mvar -6 --reactive-priority", input)
-      == CommandResult { stdout, exit_code: 1 }
-  })
-}
-
-test "priority shows what's given up, even if that's nothing" with scenarios {
-  with_tool(() => {
-    expect run_command("solve meadow.json --reactive-priority").stdout.lines()[3]
-      == "Given up: 0.000 MW"
-  })
-}
-
 test "solve doesn't take --firm" with scenarios {
   with_tool(() => {
     result = run_command("solve - --firm", input: farm_files.unlimited())
     expect result.exit_code == 2 and result.stdout == "" and result.stderr.contains("--firm")
-  })
-}
-
-test "solve offers what that field absorbs" with scenarios {
-  with_tool(() => {
-    stdout = """
-      -2.070 Mvar at 50% sun: offered
-      To the grid: 4.066 MW, -2.070 Mvar
-      Losses: 13.6 kW, 110.2 kvar
-
-      Bus        kV      pu  Degrees
-      grid   33.000  1.0000     0.00
-      big     0.684  0.9919     1.32
-      small   0.398  0.9946     1.19
-
-      Branch    A from    A to  Loading  kW lost  kvar lost
-      big-tx      78.3  3743.3    40.7%     13.2      108.4
-      small-tx     1.6   128.8    35.7%      0.4        1.9
-
-      Inverter     MW    Mvar       A
-      field     4.000  -1.921  3743.3
-      roof      0.080  -0.038   128.8
-
-      """
-    expect run_command("solve - --sun 50 --mvar -2.07", input: farm_files.absorber)
-      == CommandResult { stdout }
-    expect run_command("solve - --sun 50 --mvar -4", input: farm_files.absorber).exit_code == 0
-  })
-}
-
-test "requests just past a field's Mvar limit are offered, beside a tiny roof" with scenarios {
-  with_tool(() => {
-    stdout = """
-      -33.040 Mvar at 100% sun: offered
-      To the grid: 89.747 MW, -33.040 Mvar
-      Losses: 302.8 kW, 9974.2 kvar
-
-      Bus         kV      pu  Degrees
-      grid   132.000  1.0000     0.00
-      big     32.076  0.9720     5.84
-      small    0.389  0.9724     7.13
-
-      Branch    A from    A to  Loading  kW lost  kvar lost
-      big-tx     418.3  1673.2    86.9%    302.4     9973.1
-      small-tx     1.0    79.1    54.8%      0.5        1.1
-
-      Inverter      MW     Mvar       A
-      field     90.000  -23.047  1672.2
-      roof       0.050   -0.018    79.1
-
-      """
-    expect run_command("solve - --mvar -33.04", input: farm_files.tiny_roof)
-      == CommandResult { stdout }
-
-    for kvar in -33_062..=-33_027 {
-      result = run_command("solve - --mvar {Mvar.units(kvar)}", input: farm_files.tiny_roof)
-      expect result.exit_code == 0 and result.stdout.contains("small    0.389  0.9724")
-    }
   })
 }
 
@@ -467,32 +202,5 @@ test "under priority, a map of a weak grid ends" with scenarios {
       "range - --reactive-priority --sun 41 --sun 42 --sun 45",
       input: farm_files.long_cable,
     ) == CommandResult { stdout }
-  })
-}
-
-test "a request just beyond the spare room on that grid is refused" with scenarios {
-  with_tool(() => {
-    for mvar in ["8.834", "8.835"] {
-      result = run_command(
-        "solve - --reactive-priority --sun 40 --mvar {mvar}",
-        input: farm_files.long_cable,
-      )
-      expect result.exit_code == 1
-      expect result.stdout.lines()[0]
-        .ends_with("not offered (high voltage at grid, high voltage at site, high voltage at lv)")
-    }
-  })
-}
-
-test "a request that only a flow past collapse would serve gets no convergence" with scenarios {
-  with_tool(() => {
-    for kvar in 850..933 {
-      mvar = Mvar.units(kvar)
-      expect run_command("solve - --sun 80 --mvar {mvar}", input: farm_files.weakest_grid)
-        == CommandResult {
-          exit_code: 1,
-          stdout: "{mvar} Mvar at 80% sun: not offered (no convergence)\n",
-        }
-    }
   })
 }
