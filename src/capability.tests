@@ -272,7 +272,7 @@ test "on any farm, a bound that grazes a peak or a trough shows on the map" (see
   expect_traps_found(seed)
 }
 
-test "so does one where a peak and a trough are close together, as inverters are held in turn" {
+test "a bound that grazes a peak shows where a trough is close by, as inverters are held in turn" {
   expect_traps_found(each(57, 86, 242, 698, 92117786027948))
 }
 

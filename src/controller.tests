@@ -281,7 +281,7 @@ test "however inverters differ in size or limits, what they can meet in bounds i
 
 // Losses put the answer elsewhere, so the solver has to pass the point where a large inverter is
 // held and only small ones are free.
-test "so is a request for just what they make under some orders" (seed: u64) {
+test "a request for just what uneven inverters make is met, if it's in bounds" (seed: u64) {
   set_time_limit(120s)
   var rng = random.new(seed)
   for _ in 0..10 {
@@ -346,7 +346,7 @@ test "however weak the grid, the same outputs give no higher flow than the one f
   for _ in 0..30 { expect_highest_flow(edit rng) }
 }
 
-test "nor do they where a flow could collapse in two ways at once" {
+test "the flow that's found is the highest, where one could collapse in two ways at once" {
   var rng = random.new(226_355)
   expect_highest_flow(edit rng)
 }

@@ -101,7 +101,7 @@ test "priority doesn't wake an inverter" {
     == [Output { mw: 0.0, mvar: 0.0, hold: :asleep }]
 }
 
-test "under priority the shares add up too, and no more MW go than a rating or the ceiling takes" (
+test "under priority the shares add up, and no more MW go than a rating or the ceiling takes" (
   sizes: List<(Tenths, Tenths, Tenths)>,
   request: u8,
   percent: Tenths,

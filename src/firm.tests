@@ -28,7 +28,7 @@ test "the tightest end on each side sets the range, and the lowest level wins a 
   expect firm_of([(-5, 9)], [(-5, 9)]) == ["-5 at 0% to 9 at 0%"]
 }
 
-test "the ends may be equal, but may not cross" {
+test "a firm range's ends may be equal, but may not cross" {
   expect firm_of([(-5, 2)], [(2, 4)]) == ["2 at 100% to 2 at 0%"]
   expect firm_of([(-5, 2)], [(3, 4)]) == []
 }

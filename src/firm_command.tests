@@ -367,7 +367,7 @@ test "a roof on a thin cable is used as far as its voltage allows" with scenario
   })
 }
 
-test "so does its firm range" with scenarios {
+test "under priority, the firm range of a weak grid is found" with scenarios {
   set_time_limit(120s)
   with_tool(() => {
     firm_table = """

@@ -35,7 +35,7 @@ test "a transformer that's switched off is left out, though both of its buses ar
   expect disconnected_names(site) == ["standby", "spare"]
 }
 
-test "a transformer feeds its high side too" {
+test "a transformer feeds its high side from its low side" {
   var site = samples.meadow()
   site.grid.bus = "north-lv"
   expect disconnected_names(site) == ["spare"]

@@ -218,7 +218,7 @@ test "MW aren't given up to relieve a current" with scenarios {
 
 // --- Uneven farms and weak grids ---
 
-test "solve offers what that field absorbs" with scenarios {
+test "solve offers what a field that may only absorb can do, beside a small roof" with scenarios {
   with_tool(() => {
     stdout = """
       -2.070 Mvar at 50% sun: offered
@@ -276,7 +276,8 @@ test "requests just past a field's Mvar limit are offered, beside a tiny roof" w
   })
 }
 
-test "a request just beyond the spare room on that grid is refused" with scenarios {
+test "under priority, a request just beyond the spare room on a weak grid is refused"
+    with scenarios {
   with_tool(() => {
     for mvar in ["8.834", "8.835"] {
       result = run_command(
