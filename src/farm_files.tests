@@ -27,6 +27,12 @@ pub const thin_cable: Str = embed "farm_files/thin_cable.json"
 // The sun fills the field, whose line loses less as it supplies Mvar.
 pub const lossy_line: Str = embed "farm_files/lossy_line.json"
 
+// The line collapses in full sun, unless the inverter gives up MW to supply Mvar.
+pub const reactive_line: Str = embed "farm_files/reactive_line.json"
+
+// The meadow, with its south side fed through a tie cable, a dead east side and a shorter tap.
+pub const tied: Str = embed "farm_files/tied.json"
+
 // The meadow, with a deadband that's narrower than a tap step.
 pub fn hunting() -> Text {
   meadow.replace(`"min_pu": 0.99, "max_pu": 1.01`, `"min_pu": 1.018, "max_pu": 1.022`)

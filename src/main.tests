@@ -32,6 +32,16 @@ test "bad input exits with 2" with scenarios {
   })
 }
 
+test "a cable between two voltages is bad input, and is named" with scenarios {
+  with_tool(() => {
+    input = farm_files.meadow.replace(`"to": "north"`, `"to": "north-lv"`)
+    expect run_command("range -", input) == CommandResult {
+      exit_code: 2,
+      stderr: "solarflow: cable north-feeder joins 33 kV to 0.69 kV\n",
+    }
+  })
+}
+
 test "an export limit out of bounds is bad input, and is named" with scenarios {
   with_tool(() => {
     for mw in ["-1", "1000000.1", "1e999"] {

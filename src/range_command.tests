@@ -46,6 +46,31 @@ test "range takes chosen levels, and exits with 1 if one offers nothing" with sc
   })
 }
 
+test "range lists each of a level's ranges, and draws the gap between them" with scenarios {
+  with_tool(() => {
+    stdout = """
+
+      Sun            Mvar      MW  kW lost  Limited by
+      50%   from  -11.836   7.722    277.6  inverter Mvar limits
+              to    9.448   7.748    252.1  inverter Mvar limits
+      100%  from   -8.355  15.572    428.1  current in south-feeder
+              to   -8.257  15.574    425.7  current in south-feeder
+            from   -8.035  15.571    429.4  current in south-feeder
+              to    4.896  15.587    412.7  inverter ratings
+
+      Disconnected: spare
+
+      100% ·········░░███████████████████████████████░··················
+       50% ░█████████████████████████████████████████████████████░······
+           ┬─────────┬─────────┬─────────┬─────────┬─────────┬─────────┬
+          -12       -8        -4         0         4         8        12 Mvar
+           absorbing       █ offered   ░ partly offered        supplying
+
+      """
+    expect run_command("range meadow.json --sun 50 --sun 100") == CommandResult { stdout }
+  })
+}
+
 test "range prints JSON" with scenarios {
   with_tool(() => {
     report = json.parse(run_command("range meadow.json --sun 90 --json").stdout)

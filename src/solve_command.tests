@@ -49,6 +49,46 @@ test "solve reports hunting with its sequence, and shows no voltages" with scena
   })
 }
 
+test "solve shows a farm that's fed through a tie cable at night, without its dead buses"
+    with scenarios {
+  with_tool(() => {
+    stdout = """
+      6.100 Mvar at 0% sun: not offered (current in north-1)
+      To the grid: -0.068 MW, 6.100 Mvar
+      Losses: 67.7 kW, -24.6 kvar
+
+      Bus             kV      pu  Degrees
+      grid       140.857  1.0671    -0.04
+      collector   34.729  1.0524    -0.14
+      north       34.782  1.0540    -0.26
+      south       34.804  1.0547    -0.31
+      north-lv     0.746  1.0813    -0.42
+      south-lv     0.737  1.0684    -0.39
+
+      Branch        A from    A to  Loading  kW lost  kvar lost
+      main            25.0   105.7    30.2%     23.6      260.3
+      north-tx        65.1  3134.1    39.4%     18.8      130.6
+      south-tx        32.7  1586.0    20.0%     10.6       54.1
+      north-feeder   105.7   102.1    32.0%     13.0     -208.5
+      tie             37.1    32.7    11.2%      1.8     -261.1
+
+      Tap   Position
+      main         4  at the end of its range
+
+      Inverter     MW   Mvar       A
+      north-1   0.000  2.025  1567.0
+      north-2   0.000  2.025  1567.0
+      south-1   0.000  2.025  1586.0
+      south-2   0.000  0.000     0.0  asleep
+
+      Disconnected: south-feeder, east-feeder, spare, east-1
+
+      """
+    expect run_command("solve - --sun 0 --mvar 6.1 --grid-voltage 1.06", input: farm_files.tied)
+      == CommandResult { stdout, exit_code: 1 }
+  })
+}
+
 test "solve prints JSON" with scenarios {
   with_tool(() => {
     held = json.parse(run_command("solve meadow.json --mvar 4.5 --json").stdout)
@@ -59,6 +99,36 @@ test "solve prints JSON" with scenarios {
     hunting = json.parse(run_command("solve - --sun 50 --json", input: farm_files.hunting()).stdout)
     expect not hunting.at("offered").bool()
     expect hunting.at("hunting").item(0).at("positions").decode<List<Int>>() == [-1, -2]
+  })
+}
+
+test "solve reports hunting in JSON, with no solution" with scenarios {
+  with_tool(() => {
+    stdout = """
+      \{
+        "sun_percent": 12.5,
+        "request_mvar": -1.5,
+        "offered": false,
+        "limits": [
+          "tap hunting at main"
+        ],
+        "hunting": [
+          \{
+            "name": "main",
+            "positions": [
+              -2,
+              -3
+            ]
+          }
+        ],
+        "disconnected": [
+          "spare"
+        ]
+      }
+
+      """
+    expect run_command("solve - --sun 12.5 --mvar -1.5 --json", input: farm_files.hunting())
+      == CommandResult { stdout, exit_code: 1 }
   })
 }
 
@@ -301,5 +371,82 @@ test "a request that only a flow past collapse would serve gets no convergence" 
           stdout: "{mvar} Mvar at 80% sun: not offered (no convergence)\n",
         }
     }
+  })
+}
+
+// --- The controller's three rescues ---
+
+test "a request is met where Newton's method would collapse a roof's thin cable" with scenarios {
+  with_tool(() => {
+    stdout = """
+      -0.311 Mvar at 90% sun: offered
+      To the grid: 7.193 MW, -0.311 Mvar
+      Losses: 42.7 kW, 288.0 kvar
+
+      Bus       kV      pu  Degrees
+      grid  33.000  1.0000     0.00
+      big    0.693  1.0038     2.24
+      shed   0.721  1.0456    17.40
+
+      Branch  A from    A to  Loading  kW lost  kvar lost
+      tx       126.0  6024.6    65.5%     34.3      280.7
+      thin      34.2    34.2    22.8%      8.4        7.4
+
+      Inverter     MW    Mvar       A
+      field     7.200   0.000  6001.5  held at its Mvar limit
+      roof      0.036  -0.023    34.2
+
+      """
+    expect run_command("solve - --sun 90 --mvar -0.311", input: farm_files.thin_cable)
+      == CommandResult { stdout }
+  })
+}
+
+test "priority saves a line that collapses for want of Mvar" with scenarios {
+  with_tool(() => {
+    stdout = """
+      0.000 Mvar at 100% sun: offered
+      To the grid: 8.447 MW, 0.000 Mvar
+      Losses: 0.0 kW, 5351.8 kvar
+      Given up: 1.553 MW
+
+      Bus        kV      pu  Degrees
+      grid   10.000  1.0000     0.00
+      field  11.838  1.1838    32.36
+
+      Branch  A from   A to  Loading  kW lost  kvar lost
+      line     487.7  487.7    81.3%      0.0     5351.8
+
+      Inverter     MW  Given up   Mvar      A
+      pv        8.447     1.553  5.352  487.7  held at its rating
+
+      """
+    expect run_command("solve - --reactive-priority", input: farm_files.reactive_line)
+      == CommandResult { stdout }
+  })
+}
+
+test "a ceiling's room meets a request that raising the inverters jumps past" with scenarios {
+  with_tool(() => {
+    stdout = """
+      -4.000 Mvar at 100% sun: offered
+      To the grid: 43.280 MW, -4.000 Mvar
+      Losses: 3605.6 kW, 9614.9 kvar
+      Given up: 0.114 MW
+
+      Bus       kV      pu  Degrees
+      grid  33.000  1.0000     0.00
+      far   35.548  1.0772    12.91
+
+      Branch  A from   A to  Loading  kW lost  kvar lost
+      line     730.9  730.9    73.1%   3605.6     9614.9
+
+      Inverter      MW  Given up   Mvar      A
+      field     44.886     0.114  3.207  730.9  held at its rating
+      yard       2.000     0.000  2.408   54.8
+
+      """
+    expect run_command("solve - --mvar -4 --reactive-priority", input: farm_files.lossy_line)
+      == CommandResult { stdout }
   })
 }
