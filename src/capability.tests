@@ -1,3 +1,4 @@
+import json { Json }
 import random
 import ./farm { Farm }
 import ./flow { Flow }
@@ -258,32 +259,53 @@ fn traps(listed: Farm, sun: Sunshine, has_priority: Bool, low: Int, high: Int) -
   found
 }
 
-fn expect_traps_found(seed: u64) {
+// A generated farm, and how it's run.
+data Setting is Json { site: Farm, has_priority: Bool, sun: Sunshine }
+
+fn plain_setting(seed: u64) -> Setting {
   var rng = random.new(seed)
   site = samples.random_farm(edit rng)
   sun = F64(25 * rng.below(5))
-  for trap in traps(site, sun, has_priority: false, low: -12_000, high: 12_000) {
-    expect disagreements(trap.site, sun, [trap.kvar]) == []
+  Setting { site, has_priority: false, sun }
+}
+
+fn expect_traps_found(setting: Setting) {
+  Setting { site, has_priority, sun } = setting
+  for trap in traps(site, sun, has_priority, low: -12_000, high: 12_000) {
+    expect disagreements(trap.site, sun, [trap.kvar], has_priority) == []
   }
 }
 
 test "on any farm, a bound that grazes a peak or a trough shows on the map" (seed: u64) {
   set_time_limit(10m)
-  expect_traps_found(seed)
+  expect_traps_found(plain_setting(seed))
 }
 
 test "a bound that grazes a peak shows where a trough is close by, as inverters are held in turn" {
-  expect_traps_found(each(57, 86, 242, 698, 92117786027948))
+  (seed, fingerprint) = each(
+    (57, "406fb498"),
+    (86, "f11f67bf"),
+    (242, "3cd84273"),
+    (698, "66b96792"),
+    (92117786027948, "d394d478"),
+  )
+
+  setting = plain_setting(u64(seed))
+  expect samples.fingerprint(setting) == fingerprint
+  expect_traps_found(setting)
+}
+
+fn setting_that_gives_up(seed: u64) -> Setting {
+  var rng = random.new(seed), site = samples.oversized_farm(edit rng)
+  has_priority = rng.below(3) > 0
+  if has_priority and rng.below(2) == 0 { site.grid.max_export_mw = none }
+  Setting { site, has_priority, sun: F64(25 + 25 * rng.below(4)) }
 }
 
 // The map is slower with a limit or priority, so this sets only the traps within 200 kvar of
 // `kvar`.
-fn expect_traps_found_giving_up(seed: u64, kvar: Int) {
-  var rng = random.new(seed), site = samples.oversized_farm(edit rng)
-  has_priority = rng.below(3) > 0
-  if has_priority and rng.below(2) == 0 { site.grid.max_export_mw = none }
-  sun = F64(25 + 25 * rng.below(4))
-
+fn expect_traps_found_near(setting: Setting, kvar: Int) {
+  Setting { site, has_priority, sun } = setting
   expect disagreements(site, sun, List.filled_by(20, i => kvar + 1201 * (i - 10)), has_priority)
     == []
   for trap in traps(site, sun, has_priority, kvar - 205, kvar + 205) {
@@ -294,13 +316,21 @@ fn expect_traps_found_giving_up(seed: u64, kvar: Int) {
 test "on any farm that gives up MW, the map agrees with solving single requests" (seed: u64) {
   set_time_limit(10m)
   var rng = random.new(seed)
-  expect_traps_found_giving_up(seed, rng.below(24_000) - 12_000)
+  expect_traps_found_near(setting_that_gives_up(seed), rng.below(24_000) - 12_000)
 }
 
 test "a bound that grazes a peak or a trough shows where inverters are raised" {
   set_time_limit(120s)
-  (seed, kvar) = each((10_023, 15_559), (10_037, 6923), (30_012, 10_748), (40_006, -5368))
-  expect_traps_found_giving_up(u64(seed), kvar)
+  (seed, fingerprint, kvar) = each(
+    (10_023, "c0166eef", 15_559),
+    (10_037, "93fc9714", 6923),
+    (30_012, "9bff20ab", 10_748),
+    (40_006, "846e8642", -5368),
+  )
+
+  setting = setting_that_gives_up(u64(seed))
+  expect samples.fingerprint(setting) == fingerprint
+  expect_traps_found_near(setting, kvar)
 }
 
 // Sets one in each stretch where the taps leave their positions and come back. A bus's voltage

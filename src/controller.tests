@@ -1,3 +1,4 @@
+import json { Json }
 import random
 import ./circuit_laws { Answer }
 import ./complex { Complex }
@@ -325,13 +326,21 @@ test "under priority, what a slight ceiling meets in bounds is met" (seed: u64) 
   }
 }
 
-// The plain solver starts from the unloaded voltages, and only comes to rest on the highest flow.
-fn expect_highest_flow(edit rng: random.Rng) {
+data Query is Json { site: Farm, has_priority: Bool, sun: Sunshine, request_mvar: F64 }
+
+fn frail_query(edit rng: random.Rng) -> Query {
   site = samples.frail_farm(edit rng)
-  circuit = Network(site, has_reactive_priority: rng.below(2) == 0)
+  has_priority = rng.below(2) == 0
   sun = F64(25 * rng.below(5))
-  request = site.inverters.sum(each => F64(each.mva)) * samples.between(edit rng, -0.7, 0.9)
-  found = Answer(circuit, settled(circuit, sun, request) else return)
+  request_mvar = site.inverters.sum(each => F64(each.mva)) * samples.between(edit rng, -0.7, 0.9)
+  Query { site, has_priority, sun, request_mvar }
+}
+
+// The plain solver starts from the unloaded voltages, and only comes to rest on the highest flow.
+fn expect_highest_flow(query: Query) {
+  Query { site, has_priority, sun, request_mvar } = query
+  circuit = Network(site, has_priority)
+  found = Answer(circuit, settled(circuit, sun, request_mvar) else return)
   highest =
     plain_solver.solve(site, circuit.buses.map(bus => "{bus.name}"), found.outputs) else return
 
@@ -343,10 +352,12 @@ fn expect_highest_flow(edit rng: random.Rng) {
 test "however weak the grid, the same outputs give no higher flow than the one found" (seed: u64) {
   set_time_limit(120s)
   var rng = random.new(seed)
-  for _ in 0..30 { expect_highest_flow(edit rng) }
+  for _ in 0..30 { expect_highest_flow(frail_query(edit rng)) }
 }
 
 test "the flow that's found is the highest, where one could collapse in two ways at once" {
   var rng = random.new(226_355)
-  expect_highest_flow(edit rng)
+  query = frail_query(edit rng)
+  expect samples.fingerprint(query) == "f3ea09d4"
+  expect_highest_flow(query)
 }

@@ -1,5 +1,11 @@
 // Farms that the tests of several modules share.
+//
+// Some tests keep a seed that once found a bug. Its farm depends on the order of every draw in this
+// file, so those tests check it by `fingerprint`. To draw something new, add a function.
+import codec
+import json { Json }
 import random
+import sha256
 import ./farm { Farm }
 import ./farm_files
 
@@ -39,6 +45,9 @@ pub fn one_transformer(mva: F64) -> Farm {
 
   Farm { ..one_cable(0.0, 1.0), cables: [], transformers: [unit] }
 }
+
+// Tells whether a kept seed still draws what it drew when it found its bug.
+pub fn fingerprint<T: Json>(drawn: T) -> Text { codec.hex(sha256.sha256(json.encode(drawn))[..4]) }
 
 pub fn between(edit rng: random.Rng, low: F64, high: F64) -> F64 {
   low + (high - low) * rng.float()
