@@ -84,7 +84,7 @@ test "on any farm, the map agrees with solving single requests" (seed: u64) {
   set_time_limit(120s)
   var rng = random.new(seed)
   circuit = Network(samples.random_farm(edit rng))
-  sun = F64(25 * rng.below(5))
+  sun = samples.random_sun(edit rng)
   found = Capability(circuit, sun)
   expect found.bands.is_empty() != found.obstacles.is_empty()
 
@@ -265,7 +265,7 @@ data Setting is Json { site: Farm, has_priority: Bool, sun: Sunshine }
 fn plain_setting(seed: u64) -> Setting {
   var rng = random.new(seed)
   site = samples.random_farm(edit rng)
-  sun = F64(25 * rng.below(5))
+  sun = samples.random_sun(edit rng)
   Setting { site, has_priority: false, sun }
 }
 
@@ -371,7 +371,7 @@ fn with_idle_inverter(take site: Farm, mva: F64) -> Farm {
 test "on any farm, a stretch where the taps rest differently shows on the map" (seed: u64) {
   set_time_limit(10m)
   var rng = random.new(seed), found = List<Trap>()
-  sun = F64(25 * rng.below(5))
+  sun = samples.random_sun(edit rng)
   while found.is_empty() { found = tap_traps(samples.tangled_farm(edit rng), sun) }
 
   trap = found[rng.below(found.size)]

@@ -58,7 +58,7 @@ test "on any farm, one ceiling holds the export at its limit, or nothing is give
   var rng = random.new(seed)
   site = samples.oversized_farm(edit rng)
   circuit = Network(site)
-  sun = F64(25 * rng.below(5))
+  sun = samples.random_sun(edit rng)
   request = samples.between(edit rng, -15.0, 15.0)
   result = solved(circuit, sun, request)
   expect Answer(circuit, result).is_lawful(site)
@@ -128,7 +128,7 @@ test "a request that's met on the way to the utmost is met there, and one beyond
 test "on any farm, priority changes nothing until the spare room has run out" (seed: u64) {
   var rng = random.new(seed), site = samples.oversized_farm(edit rng)
   if rng.below(2) == 0 { site.grid.max_export_mw = none }
-  (sun, request) = (F64(25 * rng.below(5)), samples.between(edit rng, -8.0, 8.0))
+  (sun, request) = (samples.random_sun(edit rng), samples.between(edit rng, -8.0, 8.0))
   without = solved(Network(site), sun, request)
   if without.outputs.any(each => each.hold is none) {
     expect solved(with_priority(site), sun, request) == without
@@ -220,7 +220,7 @@ fn expect_orders_recovered(edit rng: random.Rng) {
   }
 
   samples.oversize(edit site, edit rng)
-  (sun, has_priority) = (F64(25 * rng.below(5)), rng.below(3) > 0)
+  (sun, has_priority) = (samples.random_sun(edit rng), rng.below(3) > 0)
   orders = random_orders(edit rng, has_priority)
   expected = orders.answer(site, sun) else return
 
@@ -273,7 +273,7 @@ test "however inverters differ in size or limits, what they can meet in bounds i
   set_time_limit(120s)
   var rng = random.new(seed)
   for _ in 0..200 {
-    (site, sun) = (samples.uneven_farm(edit rng), F64(25 * rng.below(5)))
+    (site, sun) = (samples.uneven_farm(edit rng), samples.random_sun(edit rng))
     orders = Orders { ..random_orders(edit rng, has_priority: false), ceiling: 1.0 }
     expected = orders.answer(site, sun) else continue
     expect_met_if_in_bounds(site, sun, has_priority: rng.below(2) == 0, expected)
@@ -286,7 +286,7 @@ test "a request for just what uneven inverters make is met, if it's in bounds" (
   set_time_limit(120s)
   var rng = random.new(seed)
   for _ in 0..10 {
-    (site, sun) = (samples.uneven_farm(edit rng), F64(25 * rng.below(5)))
+    (site, sun) = (samples.uneven_farm(edit rng), samples.random_sun(edit rng))
     orders = random_orders(edit rng, has_priority: false)
     request = site.inverters.sum(each => orders.power(each, sun).im)
     expected = plain_answer_to(site, sun, request) else continue
@@ -331,8 +331,8 @@ data Query is Json { site: Farm, has_priority: Bool, sun: Sunshine, request_mvar
 fn frail_query(edit rng: random.Rng) -> Query {
   site = samples.frail_farm(edit rng)
   has_priority = rng.below(2) == 0
-  sun = F64(25 * rng.below(5))
-  request_mvar = site.inverters.sum(each => F64(each.mva)) * samples.between(edit rng, -0.7, 0.9)
+  sun = samples.random_sun(edit rng)
+  request_mvar = samples.total_mva(site) * samples.between(edit rng, -0.7, 0.9)
   Query { site, has_priority, sun, request_mvar }
 }
 

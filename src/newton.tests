@@ -61,7 +61,7 @@ test "any farm's solution obeys the circuit laws, and meets the request if it ca
   var rng = random.new(seed)
   site = samples.random_farm(edit rng)
   request = samples.between(edit rng, -15.0, 15.0)
-  result = solved(site, F64(25 * rng.below(5)), request)
+  result = solved(site, samples.random_sun(edit rng), request)
 
   expect Answer(Network(site), result).is_lawful(site)
   expect result.export.im.is_near(request, 1e-6)
@@ -122,8 +122,8 @@ test "on a weak grid with taps far from 0, a stable solution is always found" (s
 
 fn expect_stable_solution_found(edit rng: random.Rng) {
   site = samples.weak_farm(edit rng)
-  sun = F64(25 * rng.below(5))
-  total_mvar = site.inverters.sum(each => F64(each.mva)) * samples.between(edit rng, -0.5, 0.7)
+  sun = samples.random_sun(edit rng)
+  total_mvar = samples.total_mva(site) * samples.between(edit rng, -0.5, 0.7)
   expected = plain_answer(site, sun, total_mvar) else return
   expect expected.is_lawful(site)
   if not is_controllable(site, sun, expected) { return }

@@ -65,7 +65,7 @@ test "wherever the taps settle, the answer obeys the circuit laws" (seed: u64) {
   var rng = random.new(seed)
   site = samples.random_farm(edit rng)
   circuit = Network(site)
-  match operate(circuit, F64(25 * rng.below(5)), rng.below(10_000) - 5000) {
+  match operate(circuit, samples.random_sun(edit rng), rng.below(10_000) - 5000) {
     :offered(solved) | :refused(solved, _) => expect Answer(circuit, solved).is_lawful(site)
     :hunting(cycle) => expect not taps.moving_in(cycle).is_empty()
     :diverged => panic("these farms are far from collapse")
@@ -106,7 +106,7 @@ test "a verdict names the bounds that are broken in volts and amperes, and no ot
   var rng = random.new(seed), site = samples.random_farm(edit rng)
   for edit unit in site.transformers { unit.mva *= samples.between(edit rng, 0.7, 1.0) }
   circuit = Network(site)
-  sun = F64(25 * rng.below(5))
+  sun = samples.random_sun(edit rng)
 
   for request_kvar in -10_000..=10_000 by 2000 {
     outcome = operate(circuit, sun, request_kvar)
@@ -158,7 +158,7 @@ test "with a limit and priority, a point obeys the circuit laws and wastes no MW
   site = samples.oversized_farm(edit rng)
   circuit = Network(site, has_reactive_priority: true)
   request_kvar = rng.below(30_000) - 15_000
-  outcome = operate(circuit, F64(25 * rng.below(5)), request_kvar)
+  outcome = operate(circuit, samples.random_sun(edit rng), request_kvar)
   solved = match outcome {
     :offered(settled) | :refused(settled, _) => settled
     :hunting(_) => return

@@ -6,6 +6,7 @@ import codec
 import json { Json }
 import random
 import sha256
+import ./dispatch { Sunshine }
 import ./farm { Farm }
 import ./farm_files
 
@@ -53,6 +54,11 @@ pub fn between(edit rng: random.Rng, low: F64, high: F64) -> F64 {
   low + (high - low) * rng.float()
 }
 
+// Night, full sun or a quarter in between.
+pub fn random_sun(edit rng: random.Rng) -> Sunshine { F64(25 * rng.below(5)) }
+
+pub fn total_mva(site: Farm) -> F64 { site.inverters.sum(each => F64(each.mva)) }
+
 // A plausible farm of up to six fields. It may have a weak grid, parallel transformers, a ring,
 // taps behind other taps, a deadband that hunts, thin cables and equipment that's switched off.
 pub fn random_farm(edit rng: random.Rng) -> Farm {
@@ -95,8 +101,7 @@ pub fn random_farm(edit rng: random.Rng) -> Farm {
 // Those in parallel are sometimes far apart.
 pub fn weak_farm(edit rng: random.Rng) -> Farm {
   var site = random_farm(edit rng)
-  site.grid.short_circuit_mva =
-    site.inverters.sum(each => F64(each.mva)) * between(edit rng, 1.5, 5.0)
+  site.grid.short_circuit_mva = total_mva(site) * between(edit rng, 1.5, 5.0)
   site.grid.x_over_r = between(edit rng, 1.0, 20.0)
 
   var position = rng.below(33) - 16
@@ -136,11 +141,11 @@ pub fn oversize(edit site: Farm, edit rng: random.Rng) {
 pub fn oversized_farm(edit rng: random.Rng) -> Farm {
   var site = random_farm(edit rng)
   oversize(edit site, edit rng)
-  total_mva = site.inverters.sum(each => F64(each.mva))
+  farm_mva = total_mva(site)
   site.grid.max_export_mw = if rng.below(10) == 0 {
     0.0
   } else {
-    total_mva * between(edit rng, 0.2, 1.0)
+    farm_mva * between(edit rng, 0.2, 1.0)
   }
 
   site
@@ -185,9 +190,9 @@ pub fn uneven_farm(edit rng: random.Rng) -> Farm {
     })
   }
 
-  total_mva = site.inverters.sum(each => F64(each.mva))
-  site.grid.short_circuit_mva = total_mva * 10.0.pow(between(edit rng, 0.3, 3.0))
-  site.transformers.push(fixed_transformer(edit rng, "main", "grid", "mv", 1.2 * total_mva))
+  farm_mva = total_mva(site)
+  site.grid.short_circuit_mva = farm_mva * 10.0.pow(between(edit rng, 0.3, 3.0))
+  site.transformers.push(fixed_transformer(edit rng, "main", "grid", "mv", 1.2 * farm_mva))
   site
 }
 
@@ -219,10 +224,10 @@ fn fixed_transformer(
 // A farm on a grid of 0.4 to 2.5 times its MVA, so that many requests are near or past collapse.
 pub fn frail_farm(edit rng: random.Rng) -> Farm {
   var site = if rng.below(2) == 0 { uneven_farm(edit rng) } else { weak_farm(edit rng) }
-  total_mva = site.inverters.sum(each => F64(each.mva))
-  site.grid.short_circuit_mva = total_mva * between(edit rng, 0.4, 2.5)
+  farm_mva = total_mva(site)
+  site.grid.short_circuit_mva = farm_mva * between(edit rng, 0.4, 2.5)
   if rng.below(2) == 0 { oversize(edit site, edit rng) }
-  if rng.below(3) == 0 { site.grid.max_export_mw = total_mva * rng.float() }
+  if rng.below(3) == 0 { site.grid.max_export_mw = farm_mva * rng.float() }
   if rng.below(3) == 0 {
     for edit cable in site.cables { cable.km *= 5.0 }
   }
