@@ -1,20 +1,10 @@
-fn level(sun: F64, ranges: [(Int, Int)]) -> Capability {
-  Capability {
-    sun,
-    bands: ranges.map(((low, high)) => Band { low: at(low), high: at(high) }),
-    obstacles: [],
-  }
-}
-
-fn at(kvar: Int) -> capability.Edge {
-  capability.Edge { kvar, export_mw: 0.0, given_up_mw: 0.0, loss_mw: 0.0, limits: [] }
-}
+import ./sample_levels { level_of }
 
 test "a gap or a band of one kvar still shows" {
   lines = draw([
-    level(0.0, [(-3000, -1001), (-999, 2000)]),
-    level(50.0, [(0, 0)]),
-    level(100.0, []),
+    level_of(0.0, [(-3000, -1001), (-999, 2000)]),
+    level_of(50.0, [(0, 0)]),
+    level_of(100.0, []),
   ]).lines()
   expect lines[1] == "100% " + "·".repeat(61)
   expect lines[2] == " 50% " + "·".repeat(30) + "░" + "·".repeat(30)
@@ -22,4 +12,4 @@ test "a gap or a band of one kvar still shows" {
   expect lines[5] == "    -3        -2        -1         0         1         2         3 Mvar"
 }
 
-expect draw([level(100.0, [])]) == ""
+expect draw([level_of(100.0, [])]) == ""

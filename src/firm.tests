@@ -1,20 +1,5 @@
 import random
-
-// Each edge has a limit of its own, so that one can't be taken for another.
-fn edge_at(sun: Sunshine, kvar: Int, side: Str) -> Edge {
-  Edge { kvar, export_mw: sun, given_up_mw: 0.0, loss_mw: 0.0, limits: [:current("{side} {sun}")] }
-}
-
-fn level_of(sun: Sunshine, bands: [(Int, Int)]) -> Capability {
-  Capability {
-    sun,
-    bands: bands.map(((low, high)) => Band {
-      low: edge_at(sun, low, "low"),
-      high: edge_at(sun, high, "high"),
-    }),
-    obstacles: [],
-  }
-}
+import ./sample_levels { level_of }
 
 // The firm ranges of the bands at 0% and 100% sun.
 fn firm_of(night: [(Int, Int)], noon: [(Int, Int)]) -> List<Text> {
