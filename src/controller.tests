@@ -3,8 +3,8 @@ import random
 import ./circuit_laws { Answer }
 import ./complex { Complex }
 import ./farm { Farm }
-import ./plain_solver
 import ./samples
+import ./solver_helpers { converged, expect_same_voltages, listed_positions, plain_answer }
 
 fn limited(take site: Farm, limit_mw: F64) -> Farm {
   site.grid.max_export_mw = limit_mw
@@ -12,42 +12,41 @@ fn limited(take site: Farm, limit_mw: F64) -> Farm {
 }
 
 // The taps stay where they're listed.
-fn settled(circuit: Network, sun: Sunshine, request_mvar: F64) -> Flow? {
-  positions: List<Int> = circuit.changers.map(changer => Int(changer.tap.position))
-  settle(circuit, positions, sun, request_mvar)
+fn try_settle(circuit: Network, sun: Sunshine, request_mvar: F64) -> Flow? {
+  settle(circuit, listed_positions(circuit), sun, request_mvar)
 }
 
-fn solved(circuit: Network, sun: Sunshine, request_mvar: F64) -> Flow {
-  settled(circuit, sun, request_mvar) else panic("it didn't converge")
+fn settled(circuit: Network, sun: Sunshine, request_mvar: F64) -> Flow {
+  converged(try_settle(circuit, sun, request_mvar))
 }
 
 test "the limit is metered after losses" {
   // The grid takes S through R = 0.01 at 1 per unit, so 0.01 |S|^2 is lost.
   limit_mw = each(0.0, 5.0, 7.0)
-  result = solved(Network(limited(samples.one_cable(1.0, 0.0), limit_mw)), 100.0, 3.0)
+  result = settled(Network(limited(samples.one_cable(1.0, 0.0), limit_mw)), 100.0, 3.0)
   expect (result.export - Complex(limit_mw, 3.0)).magnitude() < 1e-7
   expect result.outputs[0].mw.is_near(limit_mw + 0.01 * (limit_mw * limit_mw + 9.0), 1e-7)
 }
 
 test "a limit that the losses already keep changes nothing" {
   site = samples.one_cable(1.0, 0.0)
-  expect solved(Network(limited(site, 7.5)), 100.0, 3.0) == solved(Network(site), 100.0, 3.0)
+  expect settled(Network(limited(site, 7.5)), 100.0, 3.0) == settled(Network(site), 100.0, 3.0)
 }
 
 test "a limit of 0 on a lossless farm frees all of the rating" {
   var site = limited(samples.one_cable(1.0, 1.0), 0.0)
   site.inverters[0].bus = "grid"
-  expect solved(Network(site), 100.0, 50.0).outputs
+  expect settled(Network(site), 100.0, 50.0).outputs
     == [dispatch.Output { mw: 0.0, mvar: 10.0, hold: :rating, given_up_mw: 8.0 }]
 }
 
 test "a line that would collapse under all the sun still carries the limit" {
   site = samples.one_cable(0.0, 40.0)
-  expect settled(Network(site), 100.0, 0.0) is none
-  expect solved(Network(limited(site, 1.0)), 100.0, 0.0).export.re.is_near(1.0, 1e-7)
+  expect try_settle(Network(site), 100.0, 0.0) is none
+  expect settled(Network(limited(site, 1.0)), 100.0, 0.0).export.re.is_near(1.0, 1e-7)
 
   // MW aren't given up to hold off a collapse.
-  expect settled(Network(limited(site, each(7.0, 9.0))), 100.0, 0.0) is none
+  expect try_settle(Network(limited(site, each(7.0, 9.0))), 100.0, 0.0) is none
 }
 
 fn sunshine_mw(inverter: farm.Inverter, sun: Sunshine) -> F64 {
@@ -60,7 +59,7 @@ test "on any farm, one ceiling holds the export at its limit, or nothing is give
   circuit = Network(site)
   sun = samples.random_sun(edit rng)
   request = samples.between(edit rng, -15.0, 15.0)
-  result = solved(circuit, sun, request)
+  result = settled(circuit, sun, request)
   expect Answer(circuit, result).is_lawful(site)
   expect result.export.im.is_near(request, 1e-6)
     or result.outputs.all(each => each.hold is not none)
@@ -85,7 +84,7 @@ fn with_priority(site: Farm) -> Network { Network(site, has_reactive_priority: t
 
 test "priority gives up just enough MW to meet the request at the grid" {
   // The inverter makes S + 0.02j |S|^2 for the grid's S, and that has to be 10 MVA.
-  result = solved(with_priority(samples.one_cable(0.0, 2.0)), 100.0, 6.0)
+  result = settled(with_priority(samples.one_cable(0.0, 2.0)), 100.0, 6.0)
   mw = result.export.re
   expect result.export.im.is_near(6.0, 1e-7) and result.given_up_mw().is_near(8.0 - mw, 1e-7)
   expect Complex(mw, 6.0 + 0.02 * (mw * mw + 36.0)).magnitude().is_near(10.0, 1e-7)
@@ -96,9 +95,9 @@ test "priority supplies the Mvar that keep a weak line from collapsing" {
   // P^2 + (X P^2)^2 = 100.
   var site = samples.one_cable(0.0, 8.0)
   site.inverters[0].peak_mw = 12.0
-  expect settled(Network(site), 100.0, 0.0) is none
+  expect try_settle(Network(site), 100.0, 0.0) is none
 
-  export = solved(with_priority(site), 100.0, 0.0).export
+  export = settled(with_priority(site), 100.0, 0.0).export
   expect (export - Complex(((3.56.sqrt() - 1.0) / 0.0128).sqrt(), 0.0)).magnitude() < 1e-6
 }
 
@@ -114,24 +113,24 @@ test "a request that's met on the way to the utmost is met there, and one beyond
   })
 
   circuit = with_priority(site)
-  utmost = solved(circuit, 100.0, -20.0)
+  utmost = settled(circuit, 100.0, -20.0)
   expect utmost.outputs[0]
     == dispatch.Output { mw: 0.0, mvar: -10.0, hold: :rating, given_up_mw: 8.0 }
 
   request = utmost.export.im - 0.05
-  result = solved(circuit, 100.0, request)
+  result = settled(circuit, 100.0, request)
   expect result.export.im.is_near(request, 1e-7)
-  expect result.outputs[0].mw > solved(circuit, 100.0, request - 0.001).outputs[0].mw > 1.0
-  expect solved(circuit, 100.0, request - 0.1) == utmost
+  expect result.outputs[0].mw > settled(circuit, 100.0, request - 0.001).outputs[0].mw > 1.0
+  expect settled(circuit, 100.0, request - 0.1) == utmost
 }
 
 test "on any farm, priority changes nothing until the spare room has run out" (seed: u64) {
   var rng = random.new(seed), site = samples.oversized_farm(edit rng)
   if rng.below(2) == 0 { site.grid.max_export_mw = none }
   (sun, request) = (samples.random_sun(edit rng), samples.between(edit rng, -8.0, 8.0))
-  without = solved(Network(site), sun, request)
+  without = settled(Network(site), sun, request)
   if without.outputs.any(each => each.hold is none) {
-    expect solved(with_priority(site), sun, request) == without
+    expect settled(with_priority(site), sun, request) == without
   }
 }
 
@@ -150,9 +149,7 @@ fn Orders.power(self, inverter: farm.Inverter, sun: Sunshine) -> Complex {
 }
 
 fn Orders.answer(self, site: Farm, sun: Sunshine) -> Answer? {
-  circuit = Network(site)
-  outputs = Map.of(circuit.inverters, each => ("{each.name}", @power(each, sun)))
-  plain_solver.solve(site, circuit.buses.map(bus => "{bus.name}"), outputs)
+  plain_answer(site, Map.of(Network(site).inverters, each => ("{each.name}", @power(each, sun))))
 }
 
 // The plain solver's answer to a request, if the inverters' spare room meets it.
@@ -230,7 +227,7 @@ fn expect_orders_recovered(edit rng: random.Rng) {
 
   site.grid.max_export_mw = if orders.ceiling < 1.0 { expected.export.re } else { none }
   circuit = Network(site, has_priority)
-  result = solved(circuit, sun, expected.export.im)
+  result = settled(circuit, sun, expected.export.im)
 
   // Near a corner or a peak, other orders give the same export. So these are read from the result.
   found = orders_behind(circuit, sun, result)
@@ -262,11 +259,9 @@ fn expect_met_if_in_bounds(site: Farm, sun: Sunshine, has_priority: Bool, expect
   if not expected.broken_bounds(site).is_empty() { return }
 
   circuit = Network(site, has_priority)
-  found = Answer(circuit, solved(circuit, sun, expected.export.im))
+  found = Answer(circuit, settled(circuit, sun, expected.export.im))
   expect found.export.im.is_near(expected.export.im, 1e-6)
-  for bus, voltage in expected.voltages_pu {
-    expect found.voltages_pu.get(bus) is some(own) and (own - voltage).magnitude() < 1e-4
-  }
+  expect_same_voltages(found, expected, within_pu: 1e-4)
 }
 
 test "however inverters differ in size or limits, what they can meet in bounds is met" (seed: u64) {
@@ -321,7 +316,7 @@ test "under priority, what a slight ceiling meets in bounds is met" (seed: u64) 
     if not expected.broken_bounds(site).is_empty() { continue }
 
     site.grid.max_export_mw = expected.export.re
-    expect solved(with_priority(site), 100.0, expected.export.im).export.im
+    expect settled(with_priority(site), 100.0, expected.export.im).export.im
       .is_near(expected.export.im, 0.0005)
   }
 }
@@ -340,13 +335,9 @@ fn frail_query(edit rng: random.Rng) -> Query {
 fn expect_highest_flow(query: Query) {
   Query { site, has_priority, sun, request_mvar } = query
   circuit = Network(site, has_priority)
-  found = Answer(circuit, settled(circuit, sun, request_mvar) else return)
-  highest =
-    plain_solver.solve(site, circuit.buses.map(bus => "{bus.name}"), found.outputs) else return
-
-  for bus, voltage in highest.voltages_pu {
-    expect found.voltages_pu.get(bus) is some(own) and (own - voltage).magnitude() < 1e-5
-  }
+  found = Answer(circuit, try_settle(circuit, sun, request_mvar) else return)
+  highest = plain_answer(site, found.outputs) else return
+  expect_same_voltages(found, highest, within_pu: 1e-5)
 }
 
 test "however weak the grid, the same outputs give no higher flow than the one found" (seed: u64) {

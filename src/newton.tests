@@ -1,13 +1,12 @@
 import random
 import ./circuit_laws { Answer }
 import ./farm { Farm }
-import ./plain_solver
 import ./samples
+import ./solver_helpers { converged, expect_same_voltages, listed_positions, plain_answer }
 
 fn solved(site: Farm, sun: Sunshine, request_mvar: F64) -> Flow {
   circuit = Network(site)
-  positions: List<Int> = circuit.changers.map(changer => Int(changer.tap.position))
-  solve(circuit, positions, sun, request_mvar) else panic("it didn't converge")
+  converged(solve(circuit, listed_positions(circuit), sun, request_mvar))
 }
 
 test "a lossless line matches the textbook" {
@@ -96,21 +95,21 @@ test "any farm's currents are those of the circuit laws" (seed: u64) {
 }
 
 // The plain solver's answer when the inverters make `total_mvar` between them.
-fn plain_answer(site: Farm, sun: Sunshine, total_mvar: F64) -> Answer? {
+fn plain_answer_for_total(site: Farm, sun: Sunshine, total_mvar: F64) -> Answer? {
   circuit = Network(site)
   var outputs = Map<Text, Complex>()
   for i, output in dispatch.share(circuit.inverters, sun, total_mvar) {
     outputs[circuit.inverters[i].name] = Complex(output.mw, output.mvar)
   }
 
-  plain_solver.solve(site, circuit.buses.map(bus => "{bus.name}"), outputs)
+  plain_answer(site, outputs)
 }
 
 // The plant controller can hold a point only if the grid's Mvar follow the inverters'. At the edge
 // of collapse they hardly do, and beyond it they go the other way.
 fn is_controllable(site: Farm, sun: Sunshine, answer: Answer) -> Bool {
   made_mvar = answer.outputs.values().sum(power => power.im)
-  eased = plain_answer(site, sun, 0.999 * made_mvar) else return false
+  eased = plain_answer_for_total(site, sun, 0.999 * made_mvar) else return false
   made_mvar == 0.0 or (answer.export.im - eased.export.im) / (0.001 * made_mvar) >= 0.1
 }
 
@@ -124,14 +123,12 @@ fn expect_stable_solution_found(edit rng: random.Rng) {
   site = samples.weak_farm(edit rng)
   sun = samples.random_sun(edit rng)
   total_mvar = samples.total_mva(site) * samples.between(edit rng, -0.5, 0.7)
-  expected = plain_answer(site, sun, total_mvar) else return
+  expected = plain_answer_for_total(site, sun, total_mvar) else return
   expect expected.is_lawful(site)
   if not is_controllable(site, sun, expected) { return }
 
   found = Answer(Network(site), solved(site, sun, expected.export.im))
-  for bus, voltage in expected.voltages_pu {
-    expect found.voltages_pu.get(bus) is some(own) and (own - voltage).magnitude() < 1e-6
-  }
+  expect_same_voltages(found, expected, within_pu: 1e-6)
 }
 
 test "a tap at any position leaves a weak grid's own voltage as it was" {
@@ -152,7 +149,7 @@ test "the two ways to find the unloaded voltages agree, wherever the grid is" (s
   var rng = random.new(seed), site = samples.weak_farm(edit rng)
   site.grid.bus = site.buses[rng.below(site.buses.size)].name
   circuit = Network(site)
-  positions: List<Int> = circuit.changers.map(changer => Int(changer.tap.position))
+  positions = listed_positions(circuit)
   general = with_circulating_current(circuit, positions) else panic("every bus has a path")
 
   if multiplied_outward(circuit, positions) is some(quick) {
