@@ -6,6 +6,7 @@ import ./dispatch { Ceiling, Output, Sunshine }
 import ./flow { Flow }
 import ./network { Network }
 import ./sparse { Block }
+import ./unloaded
 
 // It takes about five. One that's still moving after this many has no solution nearby.
 const max_iterations = 40
@@ -44,7 +45,7 @@ pub fn solve(
 
   least_mvar = -dispatch.total_headroom(circuit.inverters, sun, :absorb, ceiling)
   most_mvar = dispatch.total_headroom(circuit.inverters, sun, :supply, ceiling)
-  var voltages = try unloaded_voltages(circuit, positions)
+  var voltages = try unloaded.voltages(circuit, positions)
   var outputs = dispatch.share(circuit.inverters, sun, 0.0, ceiling)
   var total_mvar = 0.0, has_stopped = false
 
@@ -76,7 +77,7 @@ pub fn solve_fixed(circuit: Network, positions: [Int], outputs: List<Output>) ->
       and identical(solved.outputs, outputs)
   }
 
-  var voltages = try unloaded_voltages(circuit, positions), has_stopped = false
+  var voltages = try unloaded.voltages(circuit, positions), has_stopped = false
   for _ in 0..max_iterations {
     guess = Flow(circuit, positions, voltages, outputs)
     if has_stopped and guess.is_converged() { return guess }
@@ -86,54 +87,6 @@ pub fn solve_fixed(circuit: Network, positions: [Int], outputs: List<Output>) ->
   }
 
   none
-}
-
-// The voltages that the turns ratios alone would give, with the grid's bus at its source's voltage.
-// Starting every bus at one voltage would drive a large current through a tap that's far from 0,
-// and on a weak grid the method doesn't recover from that.
-fn unloaded_voltages(circuit: Network, positions: [Int]) -> List<Complex>? {
-  multiplied_outward(circuit, positions) else with_circulating_current(circuit, positions)
-}
-
-// This is much the quicker way. It returns none if the ratios around a loop disagree.
-fn multiplied_outward(circuit: Network, positions: [Int]) -> List<Complex>? {
-  var levels = List.filled(circuit.buses.size, 0.0)
-  levels[circuit.source.bus] = 1.0
-  for i in circuit.outward {
-    branch = circuit.branches[i]
-    ratio = branch.ratio_at(circuit.changers, positions)
-    if levels[branch.to] == 0.0 {
-      levels[branch.to] = levels[branch.from] / ratio
-    } else if levels[branch.from] == 0.0 {
-      levels[branch.from] = levels[branch.to] * ratio
-    } else if not levels[branch.from].is_near(levels[branch.to] * ratio, 1e-14) {
-      return none
-    }
-  }
-
-  levels.map(level => circuit.source.voltage * level)
-}
-
-fn with_circulating_current(circuit: Network, positions: [Int]) -> List<Complex>? {
-  source = circuit.source
-  var admittances = sparse.Matrix(circuit.pattern)
-  var currents = List.filled(circuit.buses.size, complex.zero)  // With every bus at 1 per unit.
-  for branch in circuit.branches {
-    ratio = branch.ratio_at(circuit.changers, positions)
-    mutual = -branch.series / ratio
-    for (row, column, admittance) in [
-      (branch.from, branch.from, -mutual / ratio),
-      (branch.from, branch.to, mutual),
-      (branch.to, branch.from, mutual),
-      (branch.to, branch.to, branch.series),
-    ] {
-      admittances.add(row, column, Block { direct: admittance, mirrored: complex.zero })
-      currents[row] += admittance
-    }
-  }
-
-  drops = (try admittances.factor(pinned: source.bus)).solve(currents)
-  drops.map(drop => source.voltage * (complex.one - drop))
 }
 
 // The solution of the linearized equations, in parts, since the inverters may not have it all.

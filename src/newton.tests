@@ -144,17 +144,3 @@ test "a tap at any position leaves a weak grid's own voltage as it was" {
 
   expect solved(site, 50.0, 0.0).voltage_pu(0).powi(2).is_near(0.5 + 0.21.sqrt(), 1e-5)
 }
-
-test "the two ways to find the unloaded voltages agree, wherever the grid is" (seed: u64) {
-  var rng = random.new(seed), site = samples.weak_farm(edit rng)
-  site.grid.bus = site.buses[rng.below(site.buses.size)].name
-  circuit = Network(site)
-  positions = listed_positions(circuit)
-  general = with_circulating_current(circuit, positions) else panic("every bus has a path")
-
-  if multiplied_outward(circuit, positions) is some(quick) {
-    for bus, voltage in quick { expect (voltage - general[bus]).magnitude() < 1e-9 }
-  } else {
-    expect site.transformers.any(unit => unit.name == "main1")
-  }
-}
