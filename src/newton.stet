@@ -1,11 +1,12 @@
-// Newton's method, with the taps standing still. The unknowns are each bus's voltage, and the total
-// reactive power of the inverters. The equations are each bus's balance of power, and the request.
+// Newton's method, with the taps standing still. `solve_fixed` finds the voltages for given outputs
+// of the inverters. `solve` has one more unknown, their total Mvar, and one more equation, the
+// request. Both start from unloaded.stet's voltages, and take their steps by jacobian.stet.
 import math
 import ./complex { Complex }
 import ./dispatch { Ceiling, Output, Sunshine }
 import ./flow { Flow }
+import ./jacobian { Jacobian }
 import ./network { Network }
-import ./sparse { Block }
 import ./unloaded
 
 // It takes about five. One that's still moving after this many has no solution nearby.
@@ -55,7 +56,7 @@ pub fn solve(
 
     // The inverters are asked for all that's wanted. What they can give may be 0, which wouldn't
     // tell them which way they're held.
-    step = try newton_step(circuit, guess, request_mvar)
+    step = try Step.toward(circuit, guess, request_mvar)
     asked_mvar = total_mvar + step.wanted_mvar
     outputs = dispatch.share(circuit.inverters, sun, asked_mvar, ceiling)
     next_mvar = asked_mvar.clamp(least_mvar, most_mvar)
@@ -82,19 +83,61 @@ pub fn solve_fixed(circuit: Network, positions: [Int], outputs: List<Output>) ->
     guess = Flow(circuit, positions, voltages, outputs)
     if has_stopped and guess.is_converged() { return guess }
 
-    step = try newton_step(circuit, guess, guess.export.im)
-    has_stopped = try advance(edit voltages, step.to_balance)
+    linearized = try Jacobian.at(circuit, guess)
+    has_stopped = try advance(edit voltages, linearized.changes_for(guess.mismatches))
   }
 
   none
 }
 
-// The solution of the linearized equations, in parts, since the inverters may not have it all.
+// Returns whether the voltages have stopped moving, or none if they have run away.
+fn advance(edit voltages: List<Complex>, changes: [Complex]) -> Bool? {
+  var has_stopped = true
+  for bus in 0..voltages.size {
+    // Changing the magnitude and the angle separately holds up far better on a weak grid than
+    // adding the step does.
+    change = changes[bus] / voltages[bus]
+    if not (change.re > -1.0 and change.im.abs() < math.pi) { return none }
+    voltages[bus] *= Complex.polar(1.0 + change.re, change.im)
+    if change.magnitude() > final_step_pu { has_stopped = false }
+  }
+
+  has_stopped
+}
+
+// One step of `solve`. It's in parts, since the inverters may not have all the Mvar that it wants.
 type Step {
-  factors: sparse.Factors,
+  linearized: Jacobian,
   to_balance: List<Complex>,  // The voltage changes that clear the mismatches.
   per_mvar: List<Complex>,    // The further changes for each Mvar that the free inverters add.
   wanted_mvar: F64,           // What they would have to add to meet the request.
+}
+
+// Returns none if the guess is at or past a collapse.
+fn Step.toward(circuit: Network, guess: Flow, request_mvar: F64) -> Step? {
+  linearized = try Jacobian.at(circuit, guess)
+  next_mvar = spread_of_next_mvar(circuit, guess)
+  to_balance = linearized.changes_for(guess.mismatches)
+  per_mvar = linearized.changes_for(next_mvar)
+
+  shortfall = request_mvar - guess.export.im + linearized.mvar_drawn(to_balance)
+  response = next_mvar[circuit.source.bus].im - linearized.mvar_drawn(per_mvar)
+  Step { linearized, to_balance, per_mvar, wanted_mvar: shortfall / max(response, least_response) }
+}
+
+// Where one more Mvar would enter the network. If every inverter is held, they can only come back,
+// so it's spread over them all, and the next iteration learns which ones did.
+fn spread_of_next_mvar(circuit: Network, guess: Flow) -> List<Complex> {
+  are_all_held = guess.outputs.all(output => output.hold is not none)
+  var spread = List.filled(circuit.buses.size, complex.zero), total_mva = 0.0
+  for i, inverter in circuit.inverters {
+    if are_all_held or guess.outputs[i].hold is none {
+      spread[circuit.inverter_buses[i]].im += inverter.mva
+      total_mva += inverter.mva
+    }
+  }
+
+  if circuit.inverters.is_empty() { spread } else { spread.map(share => share / total_mva) }
 }
 
 // The voltage changes for the inverters to go from `before` to `after`, which adds `added_mvar`.
@@ -113,7 +156,7 @@ fn Step.changes(
   // would push a large one's through its bus, and collapse it.
   var added = List.filled(circuit.buses.size, complex.zero)
   for i, bus in circuit.inverter_buses { added[bus].im += after[i].mvar - before[i].mvar }
-  var changes = @factors.solve(added)
+  var changes = @linearized.changes_for(added)
   for bus, change in @to_balance { changes[bus] += change }
   changes
 }
@@ -126,95 +169,4 @@ fn are_held_alike(before: [Output], after: [Output]) -> Bool {
   }
 
   true
-}
-
-// Returns whether the voltages have stopped moving, or none if they have run away.
-fn advance(edit voltages: List<Complex>, changes: [Complex]) -> Bool? {
-  var has_stopped = true
-  for bus in 0..voltages.size {
-    // Changing the magnitude and the angle separately holds up far better on a weak grid than
-    // adding the step does.
-    change = changes[bus] / voltages[bus]
-    if not (change.re > -1.0 and change.im.abs() < math.pi) { return none }
-    voltages[bus] *= Complex.polar(1.0 + change.re, change.im)
-    if change.magnitude() > final_step_pu { has_stopped = false }
-  }
-
-  has_stopped
-}
-
-// Returns none if the guess is at or past a collapse.
-fn newton_step(circuit: Network, guess: Flow, request_mvar: F64) -> Step? {
-  source = circuit.source
-  var jacobian = sparse.Matrix(circuit.pattern), grid_row = List<(Int, Block)>()
-  for_each_derivative(circuit, guess, (row, column, block) => {
-    jacobian.add(row, column, block)
-    if row == source.bus { grid_row.push((column, block)) }
-  })
-
-  if source.admittance is some(admittance) and source.current(guess.voltages) is some(current) {
-    jacobian.add(source.bus, source.bus, by_own(guess.voltages[source.bus], current, admittance))
-  }
-
-  factors = try jacobian.factor(pinned: if source.admittance is none { source.bus } else { none })
-
-  // With no load, every pivot is purely mirrored, and one changes sign at each collapse. The whole
-  // determinant would miss two buses that have both collapsed. Two collapses can also cancel in one
-  // pivot, so every guess is tested, and not only the last.
-  if not factors.are_all_mirrored() { return none }
-
-  next_mvar = spread_of_next_mvar(circuit, guess)
-  to_balance = factors.solve(guess.mismatches)
-  per_mvar = factors.solve(next_mvar)
-
-  shortfall = request_mvar - guess.export.im + mvar_drawn(grid_row, to_balance)
-  response = next_mvar[source.bus].im - mvar_drawn(grid_row, per_mvar)
-  Step { factors, to_balance, per_mvar, wanted_mvar: shortfall / max(response, least_response) }
-}
-
-// Visits the derivatives of the power that flows from a bus (the row) into each of its branches,
-// with respect to the voltage at either end (the column).
-fn for_each_derivative(circuit: Network, guess: Flow, visit: fn(Int, Int, Block)) {
-  for i, branch in circuit.branches {
-    ratio = branch.ratio_at(circuit.changers, guess.positions)
-    own = branch.series + branch.shunt
-    mutual = -branch.series / ratio
-    (from, to) = (branch.from, branch.to)
-    (at_from, at_to) = guess.currents[i]
-
-    visit(from, from, by_own(guess.voltages[from], at_from, own / (ratio * ratio)))
-    visit(to, to, by_own(guess.voltages[to], at_to, own))
-    visit(from, to, by_other(guess.voltages[from], mutual))
-    visit(to, from, by_other(guess.voltages[to], mutual))
-  }
-}
-
-// S = V conj(I), so dS = conj(I) dV + V conj(Y) conj(dV).
-fn by_own(voltage: Complex, current: Complex, admittance: Complex) -> Block {
-  Block { direct: current.conjugate(), mirrored: voltage * admittance.conjugate() }
-}
-
-// The far end's voltage acts only through the current.
-fn by_other(voltage: Complex, admittance: Complex) -> Block {
-  Block { direct: complex.zero, mirrored: voltage * admittance.conjugate() }
-}
-
-// How much more reactive power the branches draw from a bus, given its row of derivatives.
-fn mvar_drawn(row: [(Int, Block)], changes: [Complex]) -> F64 {
-  row.sum(((column, block)) => block.apply(changes[column]).im)
-}
-
-// Where one more Mvar would enter the network. If every inverter is held, they can only come back,
-// so it's spread over them all, and the next iteration learns which ones did.
-fn spread_of_next_mvar(circuit: Network, guess: Flow) -> List<Complex> {
-  are_all_held = guess.outputs.all(output => output.hold is not none)
-  var spread = List.filled(circuit.buses.size, complex.zero), total_mva = 0.0
-  for i, inverter in circuit.inverters {
-    if are_all_held or guess.outputs[i].hold is none {
-      spread[circuit.inverter_buses[i]].im += inverter.mva
-      total_mva += inverter.mva
-    }
-  }
-
-  if circuit.inverters.is_empty() { spread } else { spread.map(share => share / total_mva) }
 }
