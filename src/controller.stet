@@ -1,5 +1,20 @@
-// The plant controller, with the taps standing still. Newton's method settles the inverters' Mvar.
-// Around that, one search settles the ceiling on their MW, and another the MW that go for Mvar.
+// The plant controller, with the taps standing still. It works in three layers, and each calls the
+// next one many times.
+//
+// `settle` chooses where the Mvar come from.
+//   1. The inverters' spare room follows the request. Without priority, that's all that is tried.
+//   2. If the room runs out, `raised_from` gives up MW for more. If that finds nothing,
+//      `freed_by_ceiling` tries the room that a lower ceiling frees.
+//   3. If step 1 found no flow at all, `raised_from_collapse` is tried in place of step 2.
+//
+// `within_limit` chooses the ceiling on the MW. It tries none, and then `at_limit` searches for
+// one.
+//
+// `under_ceiling` finds one flow. For spare room it tries Newton's method, and then
+// `spare_room_by_search`.
+//
+// When a lower layer finds no flow, the search above takes that for a collapse, and steps back. The
+// answer is "no convergence" only when the last thing that `settle` tries finds none.
 import ./dispatch { Ceiling, Direction, Sunshine }
 import ./flow { Flow }
 import ./network { Network }
@@ -14,6 +29,16 @@ type Plant { circuit: read Network, positions: [Int], sun: Sunshine, request_mva
 
 // Where the Mvar come from: spare room that follows the request, or a total that has priority.
 type Mode = spare_room | priority(Direction, total_mvar: F64)
+
+// The way that the Mvar have to move, from this flow to the request.
+fn Plant.direction_from(self, solved: Flow) -> Direction {
+  dispatch.direction_of(@request_mvar - solved.export.im)
+}
+
+// The Mvar that reach the grid beyond the request, in this direction.
+fn Plant.surplus(self, solved: Flow, direction: Direction) -> F64 {
+  direction.sign * (solved.export.im - @request_mvar)
+}
 
 // Half a kW is written out in these two rules, so that the code's own tolerance can't loosen them.
 pub spec fn keeps_limit(circuit: Network, solved: Flow) -> Bool {
@@ -40,6 +65,8 @@ spec fn Plant.is_sound(self, solved: Flow) -> Bool {
   @is_lawful(solved) and keeps_limit(@circuit, solved) and wastes_nothing(@circuit, @sun, solved)
 }
 
+// --- Where the Mvar come from ---
+
 // Finds the flow that keeps the export limit and delivers `request_mvar`, or else the one in which
 // the inverters have all run out. Returns none if it doesn't converge. The same taps always give
 // the same answer.
@@ -58,33 +85,34 @@ pub fn settle(circuit: Network, positions: [Int], sun: Sunshine, request_mvar: F
   with_spare_room = plant.within_limit(:spare_room)
   if not circuit.has_reactive_priority { return with_spare_room }
 
-  solved = with_spare_room else return plant.raised_from_collapse()
-  direction = dispatch.direction_of(request_mvar - solved.export.im)
-  is_short = plant.surplus(solved, direction) < -search.precision
-    and dispatch.have_run_out(circuit.inverters, solved.outputs, sun, direction)
-  if not is_short { return solved }
-  plant.raised_from(solved, direction) else plant.freed_by_ceiling()
+  match with_spare_room {
+    some(solved) if not plant.needs_raising(solved) => solved
+    some(spent) => plant.raised_from(spent) else plant.freed_by_ceiling()
+    none => plant.raised_from_collapse()
+  }
 }
 
-// The Mvar that reach the grid beyond the request, in this direction.
-fn Plant.surplus(self, solved: Flow, direction: Direction) -> F64 {
-  direction.sign * (solved.export.im - @request_mvar)
-}
-
-fn Plant.surplus_at(self, direction: Direction, total_mvar: F64) -> F64? {
-  @surplus(try @within_limit(:priority(direction, total_mvar)), direction)
-}
-
-fn Plant.utmost_mvar(self, direction: Direction) -> F64 {
-  dispatch.total_utmost(@circuit.inverters, @sun, direction)
+// Whether the flow falls short of the request, with no spare room left to close the gap.
+fn Plant.needs_raising(self, solved: Flow) -> Bool {
+  direction = @direction_from(solved)
+  @surplus(solved, direction) < -search.precision
+    and dispatch.have_run_out(@circuit.inverters, solved.outputs, @sun, direction)
 }
 
 // Gives up just enough MW to meet the request, from a flow in which the spare room has run out.
-fn Plant.raised_from(self, spent: Flow, direction: Direction) -> Flow? {
+fn Plant.raised_from(self, spent: Flow) -> Flow? {
+  direction = @direction_from(spent)
   spare_mvar = direction.sign * spent.outputs.sum(output => output.mvar)
   start = Sample { at: spare_mvar, error: @surplus(spent, direction) }
   found = search.first_root(start, @utmost_mvar(direction), mvar => @surplus_at(direction, mvar))
   @met_or_utmost(direction, try found)
+}
+
+// Mvar that cut the losses can lift the export to its limit, where the ceiling then jumps past the
+// request. The room that a ceiling frees may meet it, without any inverter being raised.
+fn Plant.freed_by_ceiling(self) -> Flow? {
+  solved = try @at_limit(:spare_room, excess_mw: none)
+  if (solved.export.im - @request_mvar).abs() <= tolerance { solved } else { none }
 }
 
 // A weak grid may collapse for want of Mvar that the inverters have no room to supply. Then the
@@ -96,13 +124,7 @@ fn Plant.raised_from_collapse(self) -> Flow? {
   @met_or_utmost(:supply, try found)
 }
 
-// Mvar that cut the losses can lift the export to its limit, where the ceiling then jumps past the
-// request. The room that a ceiling frees may meet it, without any inverter being raised.
-fn Plant.freed_by_ceiling(self) -> Flow? {
-  solved = try @at_limit(:spare_room, excess_mw: none)
-  if (solved.export.im - @request_mvar).abs() <= tolerance { solved } else { none }
-}
-
+// The flow that a search for the raised total found, or else the one at the inverters' utmost.
 fn Plant.met_or_utmost(self, direction: Direction, found: Sample) -> Flow? {
   if found.error.abs() <= tolerance { return @within_limit(:priority(direction, found.at)) }
 
@@ -110,6 +132,16 @@ fn Plant.met_or_utmost(self, direction: Direction, found: Sample) -> Flow? {
   utmost = try @within_limit(:priority(direction, @utmost_mvar(direction)))
   if @surplus(utmost, direction) < 0.0 { utmost } else { none }
 }
+
+fn Plant.surplus_at(self, direction: Direction, total_mvar: F64) -> F64? {
+  @surplus(try @within_limit(:priority(direction, total_mvar)), direction)
+}
+
+fn Plant.utmost_mvar(self, direction: Direction) -> F64 {
+  dispatch.total_utmost(@circuit.inverters, @sun, direction)
+}
+
+// --- The ceiling on the MW ---
 
 // The flow under the highest ceiling that keeps the export limit.
 fn Plant.within_limit(self, mode: Mode) -> Flow? {
@@ -148,6 +180,8 @@ fn Plant.at_limit(self, mode: Mode, excess_mw: F64?) -> Flow? {
   if (solved.export.re - limit_mw).abs() <= tolerance { solved } else { none }
 }
 
+// --- One flow ---
+
 fn Plant.under_ceiling(self, mode: Mode, ceiling: Ceiling) -> Flow? {
   require mode is :spare_room or @circuit.has_reactive_priority
   claim if result is some(solved) { @is_lawful(solved) }
@@ -156,8 +190,10 @@ fn Plant.under_ceiling(self, mode: Mode, ceiling: Ceiling) -> Flow? {
   }
 
   match mode {
-    :spare_room =>
-      newton.solve(@circuit, @positions, @sun, @request_mvar, ceiling) else @bracketed(ceiling)
+    :spare_room => {
+      by_newton = newton.solve(@circuit, @positions, @sun, @request_mvar, ceiling)
+      by_newton else @spare_room_by_search(ceiling)
+    }
     :priority(direction, mvar) => {
       outputs = dispatch.share_with_priority(@circuit.inverters, @sun, direction, mvar, ceiling)
       newton.solve_fixed(@circuit, @positions, outputs)
@@ -167,10 +203,9 @@ fn Plant.under_ceiling(self, mode: Mode, ceiling: Ceiling) -> Flow? {
 
 // Newton's method may overshoot into a collapse, as when a large inverter's losses fall to a small
 // one on a weak line. This search for the inverters' total is slower, but can step back from that.
-fn Plant.bracketed(self, ceiling: Ceiling) -> Flow? {
+fn Plant.spare_room_by_search(self, ceiling: Ceiling) -> Flow? {
   // If the farm collapses with no Mvar, it needs some supplied.
-  shortfall = @sharing(0.0, ceiling).map(idle => @request_mvar - idle.export.im)
-  direction = dispatch.direction_of(shortfall else 0.0)
+  direction = @sharing(0.0, ceiling).map(idle => @direction_from(idle)) else Direction.supply
   spent = @sharing(direction.sign * F64.infinity(), ceiling)
   at_most = spent.map(solved => @surplus(solved, direction))
   if at_most is some(surplus) and surplus <= 0.0 { return spent }
