@@ -7,8 +7,8 @@
 //      `freed_by_ceiling` tries the room that a lower ceiling frees.
 //   3. If step 1 found no flow at all, `raised_from_collapse` is tried in place of step 2.
 //
-// `within_limit` chooses the ceiling on the MW. It tries none, and then `at_limit` searches for
-// one.
+// `within_limit` chooses the ceiling on the MW. It tries the flow with no ceiling, and if that
+// collapses or exports too much, `at_limit` searches for one.
 //
 // `under_ceiling` finds one flow. For spare room it tries Newton's method, and then
 // `spare_room_by_search`.
@@ -109,9 +109,10 @@ fn Plant.raised_from(self, spent: Flow) -> Flow? {
 }
 
 // Mvar that cut the losses can lift the export to its limit, where the ceiling then jumps past the
-// request. The room that a ceiling frees may meet it, without any inverter being raised.
+// request. The room that a ceiling frees may meet it, without any inverter being raised. With no
+// ceiling the export may be under the limit, so that flow is no guide to this search.
 fn Plant.freed_by_ceiling(self) -> Flow? {
-  solved = try @at_limit(:spare_room, excess_mw: none)
+  solved = try @at_limit(:spare_room, :not_solved)
   if (solved.export.im - @request_mvar).abs() <= tolerance { solved } else { none }
 }
 
@@ -143,6 +144,9 @@ fn Plant.utmost_mvar(self, direction: Direction) -> F64 {
 
 // --- The ceiling on the MW ---
 
+// What the search for a ceiling is told about the flow that has none.
+type Unlimited = over_limit(excess_mw: F64) | collapsed | not_solved
+
 // The flow under the highest ceiling that keeps the export limit.
 fn Plant.within_limit(self, mode: Mode) -> Flow? {
   require mode is :spare_room or @circuit.has_reactive_priority
@@ -150,14 +154,13 @@ fn Plant.within_limit(self, mode: Mode) -> Flow? {
 
   unlimited = @under_ceiling(mode, dispatch.no_ceiling)
   limit_mw = @circuit.max_export_mw else return unlimited
-  excess_mw = unlimited.map(solved => solved.export.re - limit_mw)
-  if excess_mw is some(excess) and excess <= search.precision { return unlimited }
-  @at_limit(mode, excess_mw)
+  solved = unlimited else return @at_limit(mode, :collapsed)
+  excess_mw = solved.export.re - limit_mw
+  if excess_mw <= search.precision { solved } else { @at_limit(mode, :over_limit(excess_mw)) }
 }
 
-// The flow under a ceiling that puts the export at its limit, if there is a limit. `excess_mw` is
-// what it's over by with no ceiling, if that's known.
-fn Plant.at_limit(self, mode: Mode, excess_mw: F64?) -> Flow? {
+// The flow under a ceiling that puts the export at its limit, if there is a limit.
+fn Plant.at_limit(self, mode: Mode, unlimited: Unlimited) -> Flow? {
   require mode is :spare_room or @circuit.has_reactive_priority
   claim if result is some(solved) { @is_sound(solved) }
 
@@ -168,10 +171,16 @@ fn Plant.at_limit(self, mode: Mode, excess_mw: F64?) -> Flow? {
     :priority(direction, mvar) => dispatch.share_with_priority(inverters, @sun, direction, mvar)
   }
 
+  // With no figure for the top, the search starts from the lowest ceiling that could do.
+  excess_at_top = match unlimited {
+    :over_limit(excess_mw) => some(excess_mw)
+    :collapsed | :not_solved => none
+  }
+
   // A weak grid may collapse under all those MW, and still take the limit. Losses are never
   // negative, so the inverters make at least that.
   most_mw = outputs.sum(output => output.mw)
-  found = try search.root(min(limit_mw, most_mw), most_mw, excess_mw, total_mw => {
+  found = try search.root(min(limit_mw, most_mw), most_mw, excess_at_top, total_mw => {
     solved = try @under_ceiling(mode, dispatch.ceiling_for(inverters, outputs, total_mw))
     solved.export.re - limit_mw
   })
@@ -206,7 +215,8 @@ fn Plant.under_ceiling(self, mode: Mode, ceiling: Ceiling) -> Flow? {
 fn Plant.spare_room_by_search(self, ceiling: Ceiling) -> Flow? {
   // If the farm collapses with no Mvar, it needs some supplied.
   direction = @sharing(0.0, ceiling).map(idle => @direction_from(idle)) else Direction.supply
-  spent = @sharing(direction.sign * F64.infinity(), ceiling)
+  all_held = dispatch.all_held(@circuit.inverters, @sun, direction, ceiling)
+  spent = newton.solve_fixed(@circuit, @positions, all_held)
   at_most = spent.map(solved => @surplus(solved, direction))
   if at_most is some(surplus) and surplus <= 0.0 { return spent }
 

@@ -188,6 +188,20 @@ pub fn share(
   inverters.map(inverter => output(inverter, sun, fraction, ceiling))
 }
 
+// Every inverter gives all its spare room. Sharing out their total headroom wouldn't do, since that
+// may be 0, which doesn't say which way they're held.
+pub fn all_held(
+  inverters: [Inverter],
+  sun: Sunshine,
+  direction: Direction,
+  ceiling: Ceiling,
+) -> List<Output> {
+  claim all_respect_limits(result, inverters, sun)
+  claim if ceiling == no_ceiling { give_up_nothing(result, inverters, sun) }
+
+  inverters.map(inverter => output(inverter, sun, direction.sign, ceiling))
+}
+
 // Whether no inverter has spare room left in this direction, beside the MW that it's making.
 pub fn have_run_out(
   inverters: [Inverter],

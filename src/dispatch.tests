@@ -37,6 +37,14 @@ test "a ceiling turns down only the inverters above it, and frees their rating f
   ]
 }
 
+test "inverters are all held in the direction that's asked, even with no room in it" {
+  fleet = [Inverter { ..unit(5.0, 4.0), max_absorb_mvar: 0.0 }]
+  expect all_held(fleet, 100.0, :absorb, no_ceiling)
+    == [Output { mw: 4.0, mvar: 0.0, hold: :reactive_limit }]
+  expect all_held(fleet, 100.0, :supply, ceiling: 0.6)
+    == [Output { mw: 3.0, mvar: 4.0, hold: :rating, given_up_mw: 1.0 }]
+}
+
 type Tenths = Int where 1 <= it <= 100
 
 test "the shares add up to the request, or to all that there is" (
