@@ -210,8 +210,9 @@ fn Plant.under_ceiling(self, mode: Mode, ceiling: Ceiling) -> Flow? {
   }
 }
 
-// Newton's method may overshoot into a collapse, as when a large inverter's losses fall to a small
-// one on a weak line. This search for the inverters' total is slower, but can step back from that.
+// Newton's method may ask for a total that really does collapse a bus, as when a large inverter's
+// losses fall to a small one on a weak line. This search for the total is slower, but can step back
+// from that. A collapse that's only in the method's own step is avoided by its `Step.changes`.
 fn Plant.spare_room_by_search(self, ceiling: Ceiling) -> Flow? {
   // If the farm collapses with no Mvar, it needs some supplied.
   direction = @sharing(0.0, ceiling).map(idle => @direction_from(idle)) else Direction.supply

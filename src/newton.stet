@@ -141,6 +141,11 @@ fn spread_of_next_mvar(circuit: Network, guess: Flow) -> List<Complex> {
 }
 
 // The voltage changes for the inverters to go from `before` to `after`, which adds `added_mvar`.
+//
+// This keeps a step from collapsing a small inverter's bus with Mvar that it never makes. It can't
+// help if the total that's asked for really does collapse that bus. Then `solve` gives up, and the
+// controller turns to `spare_room_by_search`. That slow search would also hide a mistake here, so
+// only the tests that call `solve` directly can notice one.
 fn Step.changes(
   self,
   circuit: Network,
@@ -148,6 +153,7 @@ fn Step.changes(
   after: [Output],
   added_mvar: F64,
 ) -> List<Complex> {
+  // This is the usual case, and it saves solving the equations again.
   if are_held_alike(before, after) {
     return List.filled_by(@to_balance.size, bus => @to_balance[bus] + @per_mvar[bus] * added_mvar)
   }

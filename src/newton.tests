@@ -1,6 +1,7 @@
 import random
 import ./circuit_laws { Answer }
 import ./farm { Farm }
+import ./farm_files
 import ./samples
 import ./solver_helpers { converged, expect_same_voltages, listed_positions, plain_answer }
 
@@ -54,6 +55,15 @@ test "a cable with no inverters supplies its charging power" {
   site.inverters.clear()
   site.cables[0].c_nf_per_km = 1000.0
   expect solved(site, 50.0, 0.0).export.im.is_near(0.0314159, 1e-6)
+}
+
+// On the way, the field is held and only the roof is free.
+test "Newton's method alone doesn't push a field's Mvar through a small roof's bus" {
+  (listed, sun, request_mvar) =
+    each((farm_files.absorber, 50.0, -4.0), (farm_files.tiny_roof, 100.0, -33.04))
+  result = solved(farm.parse(listed), sun, request_mvar)
+  expect result.export.im.is_near(request_mvar, 1e-6)
+  expect result.voltages.all(voltage => voltage.magnitude() > 0.97)
 }
 
 test "any farm's solution obeys the circuit laws, and meets the request if it can" (seed: u64) {
