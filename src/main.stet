@@ -2,15 +2,13 @@
 import cli
 import io
 import json { Json }
-import parallel
 import system
-import ./capability { Capability, is_shown }
 import ./chart
 import ./dispatch { Sunshine }
 import ./farm
-import ./firm
 import ./network { Network }
 import ./point_report
+import ./range_map { RangeMap }
 import ./range_report
 
 // Solves a solar farm's power flow, and maps the reactive power that it can offer the grid.
@@ -23,17 +21,19 @@ data Options {
 }
 
 type Command =
-  | solve(farm: cli.FileOrDash, Solve)  // report the voltages, currents and losses at one point
-  | range(farm: cli.FileOrDash, Range)  // map the reactive power on offer, and what limits it
+  // report the voltages, currents and losses at one point
+  | solve(farm: cli.FileOrDash, SolveOptions)
+  // map the reactive power on offer, and what limits it
+  | range(farm: cli.FileOrDash, RangeOptions)
 
 pub type Mvar = Decimal(3)
 
-data Solve {
+data SolveOptions {
   sun: Sunshine = 100.0,  // the level of sunshine
   mvar: Mvar = 0,         // the reactive power to supply to the grid, or if negative, to absorb
 }
 
-data Range {
+data RangeOptions {
   sun: List<Sunshine> = [],  // a level to map, in place of every 10%
   shows_firm: Bool,          // also give the range that every 1% offers, or each level you name
 }
@@ -46,8 +46,8 @@ Options is cli.Cli {
   command as "COMMAND"
 }
 
-Solve is cli.Cli { sun as "--sun PERCENT", mvar as "--mvar MVAR" }
-Range is cli.Cli { sun as "--sun PERCENT", shows_firm as "--firm" }
+SolveOptions is cli.Cli { sun as "--sun PERCENT", mvar as "--mvar MVAR" }
+RangeOptions is cli.Cli { sun as "--sun PERCENT", shows_firm as "--firm" }
 
 table Exit    | code: u8 {
   offered     | 0
@@ -65,25 +65,6 @@ fn load(file: cli.FileOrDash, options: Options) -> Network {
   Network(site, options.reactive_priority)
 }
 
-fn Range.shown_levels(self) -> List<Sunshine> {
-  if @sun.is_empty() {
-    return [0.0, 10.0, 20.0, 30.0, 40.0, 50.0, 60.0, 70.0, 80.0, 90.0, 100.0]
-  }
-
-  var levels = @sun.sorted_by(level => level)
-  levels.dedup()
-  levels
-}
-
-// A farm may be at its tightest between two levels that are shown, so more count as firm.
-fn Range.mapped_levels(self) -> List<Sunshine> {
-  if @shows_firm and @sun.is_empty() {
-    List.filled_by(101, percent => F64(percent))
-  } else {
-    @shown_levels()
-  }
-}
-
 fn run(options: Options) -> Answer {
   match options.command {
     :solve(file, solve) => solve.answer(load(file, options), options.as_json)
@@ -91,7 +72,7 @@ fn run(options: Options) -> Answer {
   }
 }
 
-fn Solve.answer(self, circuit: Network, as_json: Bool) -> Answer {
+fn SolveOptions.answer(self, circuit: Network, as_json: Bool) -> Answer {
   claim terminates
 
   report = point_report.Report(circuit, @sun, @mvar.units)
@@ -101,28 +82,8 @@ fn Solve.answer(self, circuit: Network, as_json: Bool) -> Answer {
   }
 }
 
-// The levels that the map shows, and the firm ranges if they were asked for.
-data Findings { levels: List<Capability>, firm_ranges: List<firm.Range>? }
-
-fn Range.findings(self, circuit: Network) -> Findings {
-  // Without --sun, a request is firm exactly when the map for each whole percent would show it.
-  claim if @shows_firm and @sun.is_empty() {
-    result.firm_ranges is some(found) and every kvar: Int {
-      firm.is_firm(found, kvar)
-        == every percent in 0..=100 { is_shown(Capability(circuit, F64(percent)).bands, kvar) }
-    }
-  }
-
-  mapped = parallel.map(@mapped_levels(), sun => Capability(circuit, sun))
-  shown = @shown_levels()
-  Findings {
-    levels: mapped.filter(level => shown.has(level.sun)),
-    firm_ranges: if @shows_firm { some(firm.ranges(mapped)) } else { none },
-  }
-}
-
-fn Range.answer(self, circuit: Network, as_json: Bool) -> Answer {
-  Findings { levels, firm_ranges } = @findings(circuit)
+fn RangeOptions.answer(self, circuit: Network, as_json: Bool) -> Answer {
+  RangeMap { levels, firm_ranges } = RangeMap(circuit, @sun, @shows_firm)
   report = range_report.Report(circuit, levels, firm_ranges)
   Answer {
     text: if as_json {
