@@ -12,18 +12,18 @@ import ./trend { Reading }
 
 const samples_per_direction = 32
 
-// The first and last requests are more than any farm has, so that every band has two edges.
+// The first and last requests are more than any farm has, so that every range has two ends.
 const unreachable_kvar = 1 << 60
 
-// One end of a band, and what refuses the next kvar beyond it.
-pub data Edge { kvar: Int, export_mw: F64, given_up_mw: F64, loss_mw: F64, limits: List<Limit> }
+// One end of a range, and what refuses the next kvar beyond it.
+pub data End { kvar: Int, export_mw: F64, given_up_mw: F64, loss_mw: F64, limits: List<Limit> }
 
-pub data Band { low: Edge, high: Edge }
+pub data Range { low: End, high: End }
 
 pub data Capability {
   sun: Sunshine,
-  bands: List<Band>,       // In rising order, with a gap between each and the next.
-  obstacles: List<Limit>,  // If there are no bands, why not.
+  ranges: List<Range>,     // In rising order, with a gap between each and the next.
+  obstacles: List<Limit>,  // If there are no ranges, why not.
 }
 
 // What became of one request.
@@ -37,8 +37,8 @@ type Trial {
 
 type Verdict = offered(export_mw: F64, given_up_mw: F64, loss_mw: F64) | refused(List<Limit>)
 
-// The edge's own request is offered, and the next one outward is refused by the limits it names.
-spec fn is_exact(end: Edge, outward: Int, circuit: Network, sun: Sunshine) -> Bool {
+// The end's own request is offered, and the next one outward is refused by the limits it names.
+spec fn is_exact(end: End, outward: Int, circuit: Network, sun: Sunshine) -> Bool {
   is_offered(circuit, sun, end.kvar) and is_refused(circuit, sun, end.kvar + outward, end.limits)
 }
 
@@ -51,8 +51,8 @@ spec fn is_refused(circuit: Network, sun: Sunshine, kvar: Int, by_limits: [Limit
     and point.operate(circuit, sun, kvar).limits(circuit) == by_limits
 }
 
-pub spec fn is_shown(bands: [Band], kvar: Int) -> Bool {
-  any band in bands { band.low.kvar <= kvar <= band.high.kvar }
+pub spec fn is_shown(ranges: [Range], kvar: Int) -> Bool {
+  any range in ranges { range.low.kvar <= kvar <= range.high.kvar }
 }
 
 // They're just over a 32nd of the inverters' kVA apart. The figures are written out, so that the
@@ -64,20 +64,20 @@ spec fn promised_requests(circuit: Network) -> [Int] {
 
 pub fn Capability.new(circuit: Network, sun: Sunshine) -> Capability {
   claim terminates
-  claim every band in result.bands {
-    is_exact(band.low, -1, circuit, sun) and is_exact(band.high, 1, circuit, sun)
+  claim every range in result.ranges {
+    is_exact(range.low, -1, circuit, sun) and is_exact(range.high, 1, circuit, sun)
   }
 
   // The map is right about 65 evenly spaced requests.
   claim every kvar: Int {
     if promised_requests(circuit).has(kvar) {
-      is_shown(result.bands, kvar) == is_offered(circuit, sun, kvar)
+      is_shown(result.ranges, kvar) == is_offered(circuit, sun, kvar)
     }
   }
 
   trials = survey(circuit, sun)
-  bands = bands_of(trials)
-  Capability { sun, obstacles: if bands.is_empty() { obstacles_in(trials) } else { [] }, bands }
+  ranges = ranges_of(trials)
+  Capability { sun, obstacles: if ranges.is_empty() { obstacles_in(trials) } else { [] }, ranges }
 }
 
 spec fn is_faithful(trial: Trial, circuit: Network, sun: Sunshine) -> Bool {
@@ -162,7 +162,7 @@ fn first_requests(circuit: Network) -> List<Int> {
 }
 
 // Wherever the verdict changes, the requests are one kvar apart.
-spec fn has_sharp_edges(trials: [Trial]) -> Bool {
+spec fn has_sharp_ends(trials: [Trial]) -> Bool {
   every i in 1..trials.size {
     trials[i].is_offered() == trials[i - 1].is_offered() or trials[i].kvar == trials[i - 1].kvar + 1
   }
@@ -186,7 +186,7 @@ spec fn next_kvar(pending: [Trial], skipped: Int) -> Int {
 
 fn survey(circuit: Network, sun: Sunshine) -> List<Trial> {
   claim every trial in result { is_faithful(trial, circuit, sun) }
-  claim has_sharp_edges(result)
+  claim has_sharp_ends(result)
   claim is_rising(result)
   claim every kvar in promised_requests(circuit) { has_tried(result, kvar) }
 
@@ -242,16 +242,16 @@ fn record(edit done: List<Trial>, take trial: Trial) {
   done.push(trial)
 }
 
-// Each run of trials that were offered is a band.
-fn bands_of(trials: [Trial]) -> List<Band> {
+// Each run of trials that were offered is a range.
+fn ranges_of(trials: [Trial]) -> List<Range> {
   require trials.last() is some(beyond) and not beyond.is_offered()
   claim if is_rising(trials) {
     every trial in trials { is_shown(result, trial.kvar) == trial.is_offered() }
   }
 
-  offered_runs(trials).map(((first, last)) => Band {
-    low: edge(trials[first], trials[first - 1]),
-    high: edge(trials[last], trials[last + 1]),
+  offered_runs(trials).map(((first, last)) => Range {
+    low: End.between(trials[first], trials[first - 1]),
+    high: End.between(trials[last], trials[last + 1]),
   })
 }
 
@@ -290,9 +290,10 @@ fn offered_runs(trials: [Trial]) -> List<(Int, Int)> {
   runs
 }
 
-fn edge(inside: Trial, outside: Trial) -> Edge {
-  :offered(export_mw, given_up_mw, loss_mw) = inside.verdict else panic("a band's ends are offered")
-  Edge { kvar: inside.kvar, export_mw, given_up_mw, loss_mw, limits: outside.limits() }
+fn End.between(inside: Trial, outside: Trial) -> End {
+  :offered(export_mw, given_up_mw, loss_mw) =
+    inside.verdict else panic("a range's ends are offered")
+  End { kvar: inside.kvar, export_mw, given_up_mw, loss_mw, limits: outside.limits() }
 }
 
 // Why nothing is offered. Asking for too much always runs the inverters out or collapses the

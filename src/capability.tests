@@ -6,11 +6,11 @@ import ./live
 import ./samples
 
 fn ranges(site: Farm, sun: Sunshine) -> List<(Int, Int)> {
-  Capability(Network(site), sun).bands.map(band => (band.low.kvar, band.high.kvar))
+  Capability(Network(site), sun).ranges.map(range => (range.low.kvar, range.high.kvar))
 }
 
 fn Capability.covers(self, kvar: Int) -> Bool {
-  @bands.any(band => band.low.kvar <= kvar <= band.high.kvar)
+  @ranges.any(range => range.low.kvar <= kvar <= range.high.kvar)
 }
 
 test "each end is found to the kvar, with its own limit" {
@@ -19,9 +19,9 @@ test "each end is found to the kvar, with its own limit" {
   site.cables[0].max_amps = 100.0
   site.buses[1].max_pu = 1.02501
 
-  [band] = Capability(Network(site), 0.0).bands else panic("expected one band")
-  expect band.low.kvar == -1732 and band.low.limits == [:current("line")]
-  expect band.high.kvar == 1250 and band.high.limits == [:high_voltage("field")]
+  [range] = Capability(Network(site), 0.0).ranges else panic("expected one range")
+  expect range.low.kvar == -1732 and range.low.limits == [:current("line")]
+  expect range.high.kvar == 1250 and range.high.limits == [:high_voltage("field")]
 }
 
 test "a short cable leaves the inverter's own circle" {
@@ -40,7 +40,7 @@ test "when nothing is offered, the limit that's always in the way is named" {
   var site = samples.one_cable(0.5, 2.0)
   site.cables[0].max_amps = 100.0
   expect Capability(Network(site), 100.0)
-    == Capability { sun: 100.0, bands: [], obstacles: [:current("line")] }
+    == Capability { sun: 100.0, ranges: [], obstacles: [:current("line")] }
   expect Capability(Network(samples.one_cable(0.0, 60.0)), 100.0).obstacles == [:no_convergence]
 }
 
@@ -74,7 +74,7 @@ test "the map agrees with trying every kvar, on farms whose range has gaps" {
 
   circuit = Network(site)
   found = Capability(circuit, 50.0)
-  expect found.bands.size >= 3
+  expect found.ranges.size >= 3
   for kvar in -13_000..=11_000 {
     expect found.covers(kvar) == (point.operate(circuit, 50.0, kvar) is :offered(_))
   }
@@ -86,10 +86,10 @@ test "on any farm, the map agrees with solving single requests" (seed: u64) {
   circuit = Network(samples.random_farm(edit rng))
   sun = samples.random_sun(edit rng)
   found = Capability(circuit, sun)
-  expect found.bands.is_empty() != found.obstacles.is_empty()
+  expect found.ranges.is_empty() != found.obstacles.is_empty()
 
-  for band in found.bands {
-    for (end, beyond) in [(band.low, band.low.kvar - 1), (band.high, band.high.kvar + 1)] {
+  for range in found.ranges {
+    for (end, beyond) in [(range.low, range.low.kvar - 1), (range.high, range.high.kvar + 1)] {
       expect not end.limits.is_empty() and not end.limits.has(:no_convergence)
       expect end.limits == point.operate(circuit, sun, beyond).limits(circuit)
     }
@@ -118,9 +118,9 @@ test "a nearly full transformer leaves a narrow range, with the same limit on bo
   var site = samples.one_transformer(each(8.00401, 8.0042))
   site.transformers[0].magnetizing_kvar = 100.0
 
-  [band] = Capability(Network(site), 100.0).bands else panic("expected one band")
-  expect band.high.kvar - band.low.kvar < 200
-  expect band.low.limits == [:current("main")] and band.high.limits == [:current("main")]
+  [range] = Capability(Network(site), 100.0).ranges else panic("expected one range")
+  expect range.high.kvar - range.low.kvar < 200
+  expect range.low.limits == [:current("main")] and range.high.limits == [:current("main")]
   expect disagreements(site, 100.0, every_kvar(-1000, 1000)) == []
 }
 

@@ -1,5 +1,5 @@
 // Draws the offered ranges in a terminal, with reactive power across and sunshine up.
-import ./capability { Band, Capability }
+import ./capability { Capability, Range }
 import ./point
 
 const columns_per_side = 30
@@ -8,16 +8,17 @@ const columns_per_tick = 10
 pub fn draw(levels: [Capability]) -> Text {
   claim terminates
 
-  ends = levels.flat_map(level => level.bands.map(band => max(-band.low.kvar, band.high.kvar)))
-  column_kvar = column_width(ends.max() else return "")
-  label_width = levels.map(level => "{level.sun}%".size).max() else panic("a level has a band")
+  reaches =
+    levels.flat_map(level => level.ranges.map(range => max(-range.low.kvar, range.high.kvar)))
+  column_kvar = column_width(reaches.max() else return "")
+  label_width = levels.map(level => "{level.sun}%".size).max() else panic("a level has a range")
 
   var text = "\n"
   for level in reverse levels {
     var row = "{level.sun}%".pad_start(label_width) + " "
     for column in -columns_per_side..=columns_per_side {
       first_kvar = column * column_kvar - column_kvar / 2
-      row += shade(level.bands, first_kvar, first_kvar + column_kvar - 1)
+      row += shade(level.ranges, first_kvar, first_kvar + column_kvar - 1)
     }
 
     text += "{row}\n"
@@ -41,9 +42,15 @@ fn column_width(reach_kvar: Int) -> Int {
 }
 
 // A gap shows however narrow it is, since a column is solid only if all of it is offered.
-fn shade(bands: [Band], first_kvar: Int, last_kvar: Int) -> Str {
-  if bands.any(band => band.low.kvar <= first_kvar and last_kvar <= band.high.kvar) { return "█" }
-  if bands.any(band => band.low.kvar <= last_kvar and first_kvar <= band.high.kvar) { return "░" }
+fn shade(ranges: [Range], first_kvar: Int, last_kvar: Int) -> Str {
+  if ranges.any(range => range.low.kvar <= first_kvar and last_kvar <= range.high.kvar) {
+    return "█"
+  }
+
+  if ranges.any(range => range.low.kvar <= last_kvar and first_kvar <= range.high.kvar) {
+    return "░"
+  }
+
   "·"
 }
 

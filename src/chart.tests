@@ -1,6 +1,6 @@
 import ./sample_levels { level_of }
 
-test "a gap or a band of one kvar still shows" {
+test "a gap or a range of one kvar still shows" {
   lines = draw([
     level_of(0.0, [(-3000, -1001), (-999, 2000)]),
     level_of(50.0, [(0, 0)]),

@@ -1,10 +1,10 @@
 import random
 import ./sample_levels { level_of }
 
-// The firm ranges of the bands at 0% and 100% sun.
+// The firm ranges of these ranges at 0% and 100% sun.
 fn firm_of(night: [(Int, Int)], noon: [(Int, Int)]) -> List<Text> {
   ranges([level_of(0.0, night), level_of(100.0, noon)]).map(
-    range => "{range.low.edge.kvar} at {range.low.sun}% to {range.high.edge.kvar} at {range.high.sun}%"
+    firm => "{firm.low.end.kvar} at {firm.low.sun}% to {firm.high.end.kvar} at {firm.high.sun}%"
   )
 }
 
@@ -58,19 +58,19 @@ fn random_level(edit rng: random.Rng, sun: Sunshine) -> Capability {
 }
 
 // A level whose outermost end is at `kvar` is named before one that only has a gap there.
-fn plain_end(levels: [Capability], kvar: Int, side: Str) -> End {
-  var outermost = List<End>(), at_gaps = List<End>()
+fn plain_end(levels: [Capability], kvar: Int, side: Str) -> FirmEnd {
+  var outermost = List<FirmEnd>(), at_gaps = List<FirmEnd>()
   for level in levels {
     inward = if side == "low" {
-      level.bands.map(band => band.low)
+      level.ranges.map(range => range.low)
     } else {
-      level.bands.map(band => band.high).reversed()
+      level.ranges.map(range => range.high).reversed()
     }
 
-    for i, edge in inward {
-      if edge.kvar != kvar { continue }
-      end = End { sun: level.sun, edge }
-      if i == 0 { outermost.push(end) } else { at_gaps.push(end) }
+    for i, end in inward {
+      if end.kvar != kvar { continue }
+      firm_end = FirmEnd { sun: level.sun, end }
+      if i == 0 { outermost.push(firm_end) } else { at_gaps.push(firm_end) }
     }
   }
 
@@ -82,9 +82,11 @@ test "on any map, the firm ranges agree with trying every kvar at every level" (
   for _ in 0..20 {
     levels = List.filled_by(1 + rng.below(5), i => random_level(edit rng, F64(25 * i)))
     runs = runs_where(
-      kvar => levels.all(level => level.bands.any(band => band.low.kvar <= kvar <= band.high.kvar))
+      kvar => levels.all(
+        level => level.ranges.any(range => range.low.kvar <= kvar <= range.high.kvar)
+      )
     )
-    expect ranges(levels) == runs.map(((low, high)) => Range {
+    expect ranges(levels) == runs.map(((low, high)) => FirmRange {
       low: plain_end(levels, low, "low"),
       high: plain_end(levels, high, "high"),
     })

@@ -94,7 +94,7 @@ fn RangeOptions.answer(self, circuit: Network, as_json: Bool) -> Answer {
     is_offered: if firm_ranges is some(found) {
       not found.is_empty()
     } else {
-      levels.all(level => not level.bands.is_empty())
+      levels.all(level => not level.ranges.is_empty())
     },
   }
 }

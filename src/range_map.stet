@@ -6,7 +6,7 @@ import ./firm
 import ./network { Network }
 
 // The levels that the map shows, and the firm ranges if they were asked for.
-pub data RangeMap { levels: List<Capability>, firm_ranges: List<firm.Range>? }
+pub data RangeMap { levels: List<Capability>, firm_ranges: List<firm.FirmRange>? }
 
 // `named` has the levels that the user chose, in any order, and may be empty.
 pub fn RangeMap.new(circuit: Network, named: [Sunshine], shows_firm: Bool) -> RangeMap {
@@ -14,7 +14,7 @@ pub fn RangeMap.new(circuit: Network, named: [Sunshine], shows_firm: Bool) -> Ra
   claim if shows_firm and named.is_empty() {
     result.firm_ranges is some(found) and every kvar: Int {
       firm.is_firm(found, kvar)
-        == every percent in 0..=100 { is_shown(Capability(circuit, F64(percent)).bands, kvar) }
+        == every percent in 0..=100 { is_shown(Capability(circuit, F64(percent)).ranges, kvar) }
     }
   }
 

@@ -1,7 +1,7 @@
 // The report on the reactive power that's offered at each level of sunshine.
 import format { Flat }
 import json { Json }
-import ./capability { Capability, Edge }
+import ./capability { Capability, End }
 import ./firm
 import ./layout { cell_if, fixed, listed, section }
 import ./network { Network }
@@ -11,53 +11,53 @@ import ./point
 const limits_shown = 4
 
 pub data Report is Json {
-  levels: List<Level>,
+  levels: List<LevelRow>,
   disconnected: List<Text>,
-  firm: List<FirmRange>?,  // None unless it was asked for.
+  firm: List<FirmRangeRow>?,  // None unless it was asked for.
 }
 
-pub data Level { sun_percent: F64, ranges: List<Range>, obstacles: List<Text> }
-pub data Range { from: End, to: End }
-pub data End { mvar: F64, export_mw: F64, given_up_mw: F64, loss_kw: F64, limits: List<Text> }
-pub data FirmRange { from: FirmEnd, to: FirmEnd }
-pub data FirmEnd { end: Flat<End>, sun_percent: F64 }
+pub data LevelRow { sun_percent: F64, ranges: List<RangeRow>, obstacles: List<Text> }
+pub data RangeRow { from: EndRow, to: EndRow }
+pub data EndRow { mvar: F64, export_mw: F64, given_up_mw: F64, loss_kw: F64, limits: List<Text> }
+pub data FirmRangeRow { from: FirmEndRow, to: FirmEndRow }
+pub data FirmEndRow { end: Flat<EndRow>, sun_percent: F64 }
 
 pub fn Report.new(
   circuit: Network,
   levels: [Capability],
-  firm_ranges: List<firm.Range>?,
+  firm_ranges: List<firm.FirmRange>?,
 ) -> Report {
   Report {
-    levels: levels.map(level => Level(level)),
+    levels: levels.map(level => LevelRow(level)),
     disconnected: circuit.disconnected,
-    firm: firm_ranges.map(ranges => ranges.map(range => FirmRange(range))),
+    firm: firm_ranges.map(ranges => ranges.map(range => FirmRangeRow(range))),
   }
 }
 
-fn Level.new(found: Capability) -> Level {
-  Level {
+fn LevelRow.new(found: Capability) -> LevelRow {
+  LevelRow {
     sun_percent: found.sun,
-    ranges: found.bands.map(band => Range { from: End(band.low), to: End(band.high) }),
+    ranges: found.ranges.map(range => RangeRow { from: EndRow(range.low), to: EndRow(range.high) }),
     obstacles: found.obstacles.map(limit => limit.describe()),
   }
 }
 
-fn End.new(edge: Edge) -> End {
-  End {
-    mvar: point.to_mvar(edge.kvar),
-    export_mw: edge.export_mw,
-    given_up_mw: edge.given_up_mw,
-    loss_kw: 1000.0 * edge.loss_mw,
-    limits: edge.limits.map(limit => limit.describe()),
+fn EndRow.new(end: End) -> EndRow {
+  EndRow {
+    mvar: point.to_mvar(end.kvar),
+    export_mw: end.export_mw,
+    given_up_mw: end.given_up_mw,
+    loss_kw: 1000.0 * end.loss_mw,
+    limits: end.limits.map(limit => limit.describe()),
   }
 }
 
-fn FirmRange.new(found: firm.Range) -> FirmRange {
-  FirmRange { from: FirmEnd(found.low), to: FirmEnd(found.high) }
+fn FirmRangeRow.new(found: firm.FirmRange) -> FirmRangeRow {
+  FirmRangeRow { from: FirmEndRow(found.low), to: FirmEndRow(found.high) }
 }
 
-fn FirmEnd.new(found: firm.End) -> FirmEnd {
-  FirmEnd { end: Flat(End(found.edge)), sun_percent: found.sun }
+fn FirmEndRow.new(found: firm.FirmEnd) -> FirmEndRow {
+  FirmEndRow { end: Flat(EndRow(found.end)), sun_percent: found.sun }
 }
 
 pub fn Report.text(self, shows_given_up: Bool) -> Text {
@@ -67,7 +67,7 @@ pub fn Report.text(self, shows_given_up: Bool) -> Text {
     + layout.disconnected_note(@disconnected)
 }
 
-fn Level.rows(self, shows_given_up: Bool) -> List<List<Text>> {
+fn LevelRow.rows(self, shows_given_up: Bool) -> List<List<Text>> {
   sun = "{@sun_percent}%"
   if @ranges.is_empty() {
     return [[sun, "", "none", ""] + cell_if(shows_given_up, "") + ["", summary(@obstacles)]]
@@ -83,7 +83,7 @@ fn Level.rows(self, shows_given_up: Bool) -> List<List<Text>> {
   rows
 }
 
-fn End.cells(self, side: Str, shows_given_up: Bool) -> List<Text> {
+fn EndRow.cells(self, side: Str, shows_given_up: Bool) -> List<Text> {
   ["", side, fixed(@mvar, 3), fixed(@export_mw, 3)]
     + cell_if(shows_given_up, fixed(@given_up_mw, 3))
     + [fixed(@loss_kw, 1), summary(@limits)]
@@ -98,7 +98,7 @@ pub fn Report.firm_text(self) -> Text {
   section(["Firm", "Mvar", "Sun"], rows, remarks: "Limited by")
 }
 
-fn FirmEnd.cells(self, side: Str) -> List<Text> {
+fn FirmEndRow.cells(self, side: Str) -> List<Text> {
   [side, fixed(@end.value.mvar, 3), "{@sun_percent}%", summary(@end.value.limits)]
 }
 

@@ -71,7 +71,7 @@ def check_level(level, *options):
 
 def check_firm_end(end, side, levels, options):
     [level] = [level for level in levels if level["sun_percent"] == end["sun_percent"]]
-    assert end in [{**band[side], "sun_percent": level["sun_percent"]} for band in level["ranges"]]
+    assert end in [{**each[side], "sun_percent": level["sun_percent"]} for each in level["ranges"]]
     for level in levels:
         run(0, "solve", *options, f"--sun={level['sun_percent']}", f"--mvar={end['mvar']:.3f}")
 
