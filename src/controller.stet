@@ -20,9 +20,7 @@ import ./flow { Flow }
 import ./network { Network }
 import ./newton
 import ./search { Sample }
-
-// Half a kW, or half a kvar.
-const tolerance = 0.0005
+import ./tolerance
 
 // What stays the same while the controller settles.
 type Plant { circuit: read Network, positions: [Int], sun: Sunshine, request_mvar: F64 }
@@ -113,7 +111,7 @@ fn Plant.raised_from(self, spent: Flow) -> Flow? {
 // ceiling the export may be under the limit, so that flow is no guide to this search.
 fn Plant.freed_by_ceiling(self) -> Flow? {
   solved = try @at_limit(:spare_room, :not_solved)
-  if (solved.export.im - @request_mvar).abs() <= tolerance { solved } else { none }
+  if (solved.export.im - @request_mvar).abs() <= tolerance.request_mvar { solved } else { none }
 }
 
 // A weak grid may collapse for want of Mvar that the inverters have no room to supply. Then the
@@ -127,7 +125,9 @@ fn Plant.raised_from_collapse(self) -> Flow? {
 
 // The flow that a search for the raised total found, or else the one at the inverters' utmost.
 fn Plant.met_or_utmost(self, direction: Direction, found: Sample) -> Flow? {
-  if found.error.abs() <= tolerance { return @within_limit(:priority(direction, found.at)) }
+  if found.error.abs() <= tolerance.request_mvar {
+    return @within_limit(:priority(direction, found.at))
+  }
 
   // If the utmost isn't too little, the request lies in a collapse on the way there.
   utmost = try @within_limit(:priority(direction, @utmost_mvar(direction)))
@@ -186,7 +186,7 @@ fn Plant.at_limit(self, mode: Mode, unlimited: Unlimited) -> Flow? {
   })
 
   solved = try @under_ceiling(mode, dispatch.ceiling_for(inverters, outputs, found.at))
-  if (solved.export.re - limit_mw).abs() <= tolerance { solved } else { none }
+  if (solved.export.re - limit_mw).abs() <= tolerance.export_mw { solved } else { none }
 }
 
 // --- One flow ---
@@ -226,7 +226,11 @@ fn Plant.spare_room_by_search(self, ceiling: Ceiling) -> Flow? {
     @surplus(try @sharing(direction.sign * mvar, ceiling), direction)
   })
 
-  if found.error.abs() <= tolerance { @sharing(direction.sign * found.at, ceiling) } else { none }
+  if found.error.abs() <= tolerance.request_mvar {
+    @sharing(direction.sign * found.at, ceiling)
+  } else {
+    none
+  }
 }
 
 // The flow in which the inverters share `total_mvar`, as far as their spare room goes.

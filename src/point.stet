@@ -5,6 +5,7 @@ import ./flow { Flow }
 import ./limits { Limit }
 import ./network { Network }
 import ./taps
+import ./tolerance
 
 pub type Outcome =
   | offered(Flow)
@@ -18,9 +19,6 @@ pub data Journey { route: List<List<Int>>, seen: List<List<F64>>, outcome: Outco
 
 // Requests are in whole kvar, so that one that's printed can be asked for again exactly.
 pub fn to_mvar(kvar: Int) -> F64 { F64(kvar) / 1000.0 }
-
-// A request is met by anything that rounds to it.
-const request_tolerance_mvar = 0.0005
 
 spec fn is_fair_refusal(found: [Limit], circuit: Network, request_mvar: F64, solved: Flow) -> Bool {
   is_met = (request_mvar - solved.export.im).abs() <= 0.0005
@@ -126,7 +124,7 @@ fn judge(circuit: Network, sun: Sunshine, request_mvar: F64, take solved: Flow) 
 
   var found = limits.breaches(circuit, solved)
   shortfall = request_mvar - solved.export.im
-  is_met = shortfall.abs() <= request_tolerance_mvar
+  is_met = shortfall.abs() <= tolerance.request_mvar
   if is_met and found.is_empty() { return :offered(solved) }
 
   if not is_met {

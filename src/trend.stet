@@ -5,9 +5,7 @@
 // So a third reading, with the same taps, bounds the curve without solving anything more.
 import ./flow { Flow }
 import ./network { Network }
-
-// Flows that deliver the same to half a kvar are one point, as when the inverters have all run out.
-const resolution_mvar = 0.0005
+import ./tolerance
 
 // With corners, a curve may bend both ways. There it has to stay clear of its bound by this many
 // times as far as it moves.
@@ -80,8 +78,9 @@ fn deadband_margins(circuit: Network, seen: [List<F64>]) -> List<F64> {
   margins
 }
 
+// Flows that deliver the same to half a kvar are one point, as when the inverters have all run out.
 pub fn Reading.coincides_with(self, other: Reading) -> Bool {
-  (@delivered_mvar - other.delivered_mvar).abs() < resolution_mvar
+  (@delivered_mvar - other.delivered_mvar).abs() < tolerance.request_mvar
 }
 
 // Whether the taps keep their route from `near` to `far`, and one bound is broken all the way, or
