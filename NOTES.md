@@ -7,10 +7,10 @@
 4. A repeating sequence of taps is reported as hunting, and is never offered.
 5. No inverter makes less than 0 MW or more than its sunshine gives, or passes its rating or its Mvar limits.
 6. A disconnected inverter contributes nothing.
-7. If the map shows a range, the farm can deliver it, and the limit that's named is what stops it going further. README.md gives the limits of the search.
+7. If the map shows a range, the farm can deliver it, and the limit that's named is what stops it going further. README.md gives the limits of the search, under Known limits.
 8. An offered point never exports more than the limit, to half a kW, and no megawatt is given up needlessly. MW are given up only while the export is at its limit, again to half a kW, or under priority when no inverter has spare room left in the direction that's needed.
 9. `--firm` adds the firm range, and changes nothing else in the report. Without `--sun`, a request is firm exactly when `range` offers it at every whole percent of sun. Each firm end is an end that `range` gives at the level that's named, with the same limits.
-10. A request that the farm can meet in bounds, well clear of collapse, is offered, however its inverters differ in size or limits. README.md gives the limits of the search, which include two misses that the owner accepts: a lower ceiling where a higher one would collapse a weak line, and a narrow range with no convergence on both sides.
+10. A request that the farm can meet in bounds, well clear of collapse, is offered, however its inverters differ in size or limits. README.md gives the exceptions, under Known limits. They include two misses that the owner accepts: a lower ceiling where a higher one would collapse a weak line, and a narrow range with no convergence on both sides.
 11. Every run ends with an answer.
 12. No flow past collapse is offered or shown. That's one whose inverter outputs and taps also give a flow at higher voltages.
 

@@ -4,6 +4,7 @@ import server/scenarios { CommandResult, run_command }
 import ./farm_files
 import ./main { Mvar, with_tool }
 
+const readme: Str = embed "../README.md"
 const range_output: Str = embed "../examples/meadow-range.txt"
 
 // --- The report ---
@@ -68,6 +69,15 @@ test "range lists each of a level's ranges, and draws the gap between them" with
 
       """
     expect run_command("range meadow.json --sun 50 --sun 100") == CommandResult { stdout }
+  })
+}
+
+test "the README's first example prints what it shows" with scenarios {
+  with_tool(() => {
+    options = "meadow.json --sun 50 --sun 100"
+    printed = run_command("range {options}").stdout
+    shown = readme.replace("\n    ", "\n")
+    expect shown.contains("out/solarflow range examples/{options}\n\nIt prints:\n{printed}\n")
   })
 }
 
